@@ -1,0 +1,27 @@
+# Notes
+
+## Open questions
+- **Which scale?** SPEC.md names none. This uses ITS-90's fixed points, subranges and deviation
+  functions. Its constants were written without the published text at hand. They agree with the
+  scale's table of reference ratios and with its inverse functions, which were written the same way,
+  so compare src/its90.stet with the text before issuing certificates.
+- **What is "the stated tolerance"?** SPEC.md states none. It is 0.005 mK here, so a point's own
+  ratio converts to that point's temperature in all five decimals.
+- **Does the water point have to be recorded?** Its ratio is 1 by definition, but every subrange
+  requires it. So it does, and only the ratio 1 is accepted for it.
+- **Where does a subrange end?** SPEC.md says at its lowest and highest points, so those that ITS-90
+  starts at 0 °C start at 0.01 °C here. The neon subrange is fitted to the hydrogen point too, but
+  converts only down to the neon point, as in ITS-90.
+- **What about the points near 17 K and 20.3 K?** ITS-90 lets their temperatures vary a little. Here
+  they are 17.035 K and 20.27 K, so a technician has to correct each ratio to that temperature.
+- **Who is a customer?** SPEC.md doesn't say. Anyone may join, and sees nothing until staff assign a
+  thermometer to them.
+
+## Rules that must always hold
+1. I never get a temperature from a subrange that lacks one of its required points.
+2. I never get a temperature outside the lowest and highest points of the subrange that gave it.
+3. A subrange's fit depends on its own points, and on no others.
+4. A fit gives back the temperature of each of its points, within the tolerance.
+5. Once a reading is recorded, I never get a coefficient or a temperature from an earlier fit.
+6. A recorded reading is never changed or lost.
+7. Only staff change the lab's records, and no customer sees another's thermometer.
