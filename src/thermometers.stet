@@ -1,0 +1,39 @@
+// The routes for the lab's list of thermometers.
+import error
+import json { Json }
+import server/http { Created, Reply, Request, Response, Staff }
+import server/private_rows { Private }
+import server/saved_state { Tx }
+import server/verbs { Verbs }
+import ./state { database, lab, Serial, Thermometer }
+
+pub fn add_routes(edit router: http.Router<Text>) { router.write("POST /thermometers", register) }
+
+// `customer` is a member's id, or none for one of the lab's own thermometers.
+data Details is Json { serial: Serial, customer: Text? }
+
+data ThermometerReply { id: Text, serial: Text, customer: Text? }
+ThermometerReply is Json { writes_null = true }
+
+fn reply_for(id: Str, row: Thermometer, owner: Str) -> ThermometerReply {
+  ThermometerReply { id, serial: row.serial, customer: if owner == lab { none } else { owner } }
+}
+
+fn owner_for(customer: Text?, tx: Tx) -> Text {
+  id = customer else return lab
+  if tx.members.get(id) is none {
+    fail error.new(422, "no member has that id", code: "unknown_customer")
+  }
+
+  id
+}
+
+fn register(caller: Staff<Text>, request: Request, details: Details) -> Response {
+  database.write(request, caller, (state, tx) => {
+    owner = owner_for(details.customer, tx)
+    id = tx.new_id()
+    row = Thermometer { serial: details.serial }
+    state.thermometers.insert(id, Private(owner, row))
+    Created(reply_for(id, row, owner)).respond()
+  })
+}
