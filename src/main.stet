@@ -8,11 +8,16 @@ import server/auth
 import server/config
 import server/http
 import server/members
+import server/private_rows
 import server/saved_state
+import ./access
 import ./accounts
 import ./roles { Role }
 import ./state { database }
 import ./thermometers
+
+// The only way to look inside a saved row is to pass the check in `access.open`.
+claim never uses private_rows.read_as except [access.open]
 
 fn add_routes(edit router: http.Router<Text>) {
   accounts.add_routes(edit router)

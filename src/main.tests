@@ -1,6 +1,9 @@
 // These tests run the real server on a simulated network, disk and clock.
 import json
+import server/access_test { Customer }
+import server/request_search
 import server/scenarios { Reply, TestClient, anonymous, as_user }
+import server/two_worlds
 
 fn with_server(scene: fn()) {
   scenarios.run(main, settings: ["ADMIN_NAME=admin", "ADMIN_PASSWORD=admin password"], scene)
@@ -19,6 +22,12 @@ fn log_in(name: Str) -> TestClient { enter("/login", name).client }
 
 fn details(serial: Str, customer: Str) -> Text {
   json.object().put("serial", serial).put("customer", customer).finish()
+}
+
+// Returns the new thermometer's path.
+fn register(staff: TestClient, customer: Person, serial: Str = "S-1") -> Text {
+  id = staff.post("/thermometers", details(serial, customer.id)).text_at("id")
+  "/thermometers/{id}"
 }
 
 fn is_refused(reply: Reply, status: Int, code: Str) -> Bool {
@@ -42,5 +51,59 @@ test "staff register a thermometer for a customer or for the lab" with scenarios
         "unknown_customer",
       )
     }
+  })
+}
+
+test "a customer sees only their own thermometers, and staff see them all" with scenarios {
+  with_server(() => {
+    (staff, ann, bo) = (log_in("admin"), sign_up("ann"), sign_up("bo"))
+    path = register(staff, ann)
+    _ = register(staff, ann, "S-2")
+    _ = staff.post("/thermometers", `{"serial":"the lab's"}`)
+
+    expect ann.client.get(path).text_at("serial") == "S-1"
+    expect staff.get(path).text_at("serial") == "S-1"
+    expect bo.client.get(path).status() == 404 and anonymous().get(path).status() == 401
+    expect staff.get("/thermometers").int_at("items.size") == 3
+    expect bo.client.get("/thermometers").int_at("items.size") == 0
+
+    first = ann.client.get("/thermometers?limit=1")
+    second = ann.client.get("/thermometers?limit=1&from={first.text_at("next")}")
+    expect first.text_at("items.0.serial") == "S-1" and second.text_at("items.0.serial") == "S-2"
+    expect second.json_at("next") == "null"
+  })
+}
+
+// The next two tests find each route by themselves. If they can't make a request to one work,
+// send it one here.
+fn set_up_customer(name: Str) -> Customer {
+  (staff, person) = (log_in("admin"), sign_up(name))
+  _ = register(staff, person, "{name}'s")
+  spare = log_in(name)
+  Customer {
+    people: [person.client],
+    staff: [staff],
+    staff_only: ["POST /thermometers"],
+    leavers: [(spare, spare.new_request("POST", "/logout", ""))],
+  }
+}
+
+test "each route keeps customers apart" with scenarios {
+  set_time_limit(5m)
+  access_test.run(with_server, set_up_customer)
+}
+
+test "no sequence of requests breaks a rule" (seed: request_search.Seed) with scenarios {
+  request_search.run(with_server, seed, set_up_customer)
+}
+
+test "nobody else can tell that Ann has a thermometer" with scenarios {
+  two_worlds.run(with_server, worlds => {
+    (staff, ann, bo) = (log_in("admin"), sign_up("ann"), set_up_customer("bo").people[0])
+    _ = worlds.secretly(
+      owner: ann.client,
+      outsiders: [bo, anonymous()],
+      () => staff.post("/thermometers", details("secret", ann.id)),
+    )
   })
 }

@@ -11,9 +11,16 @@ pub data Thermometer { serial: Serial }
 // The owner of a thermometer that has no customer. No member has this id.
 pub const lab = ""
 
+pub data ThermometerIndexes { owner: store.Index<Text> }
+
+pub ThermometerIndexes is store.Indexes<Text, Private<Thermometer>> {
+  fn add_keys(edit self, _id: Text, stored: Private<Thermometer>) { @owner.add(stored.owner) }
+}
+
 pub type State {
   // By id. A row's owner is its customer, or `lab`.
-  pub thermometers: store.Table<Text, Private<Thermometer>> = store.Table(),
+  pub thermometers: store.Table<Text, Private<Thermometer>, store.InMemory, ThermometerIndexes> =
+    store.Table(),
 }
 
 pub State is store.Tables

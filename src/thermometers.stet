@@ -1,13 +1,19 @@
 // The routes for the lab's list of thermometers.
 import error
 import json { Json }
-import server/http { Created, Reply, Request, Response, Staff }
+import server/http { Created, Reply, Request, Response, SignedIn, Staff }
 import server/private_rows { Private }
 import server/saved_state { Tx }
 import server/verbs { Verbs }
-import ./state { database, lab, Serial, Thermometer }
+import ./access
+import ./paging { Page, Wanted }
+import ./state { database, lab, Serial, State, Thermometer }
 
-pub fn add_routes(edit router: http.Router<Text>) { router.write("POST /thermometers", register) }
+pub fn add_routes(edit router: http.Router<Text>) {
+  router.write("POST /thermometers", register)
+  router.read("GET /thermometers", list)
+  router.read("GET /thermometers/:id", show)
+}
 
 // `customer` is a member's id, or none for one of the lab's own thermometers.
 data Details is Json { serial: Serial, customer: Text? }
@@ -36,4 +42,20 @@ fn register(caller: Staff<Text>, request: Request, details: Details) -> Response
     state.thermometers.insert(id, Private(owner, row))
     Created(reply_for(id, row, owner)).respond()
   })
+}
+
+fn describe(state: State, caller: SignedIn<Text>, id: Str) -> ThermometerReply {
+  opened = access.open(state, caller, id)
+  reply_for(id, opened.thermometer, opened.owner)
+}
+
+fn list(caller: SignedIn<Text>, request: Request, wanted: Wanted) -> Page<ThermometerReply> {
+  database.read(request, state => {
+    ids = access.thermometer_ids(state, caller, wanted.from, wanted.limit)
+    Page { items: ids.items.map(id => describe(state, caller, id)), next: ids.next }
+  })
+}
+
+fn show(caller: SignedIn<Text>, request: Request, id: Str) -> ThermometerReply {
+  database.read(request, state => describe(state, caller, id))
 }

@@ -1,0 +1,46 @@
+// Who may see what. Handlers look inside rows only through these functions.
+import error
+import server/http { SignedIn }
+import server/private_rows
+import server/store
+import ./roles
+import ./state { lab, State, Thermometer }
+
+// A thermometer that the caller may see. Only `open` makes one.
+pub check Opened {
+  pub readonly id: Text,
+  pub readonly owner: Text,
+  pub readonly thermometer: Thermometer,
+}
+
+fn may_see(caller: SignedIn<Text>, owner: Str) -> Bool {
+  roles.is_staff(caller.role) or (owner != lab and owner == caller.id)
+}
+
+// Another customer's thermometer gets 404, as if it didn't exist.
+pub fn open(state: State, caller: SignedIn<Text>, id: Str) -> Opened {
+  claim succeeds
+    == (state.thermometers.row(id) is some(row)
+      and (caller.role >= 1 or (row.owner == caller.id and row.owner != lab)))
+
+  claim if succeeds { result.id == id }
+
+  stored = error.found(state.thermometers.get(id))
+  if not may_see(caller, stored.owner) { fail error.not_found() }
+  thermometer = stored.read(private_rows.read_as(stored.owner)) else panic("the owner is the row's")
+  Opened { id, owner: stored.owner, thermometer }
+}
+
+// One page of the ids of the thermometers that the caller may see.
+pub fn thermometer_ids(
+  state: State,
+  caller: SignedIn<Text>,
+  cursor: Str,
+  limit: Int,
+) -> store.Page<Text> {
+  if roles.is_staff(caller.role) {
+    return state.thermometers.all().page(cursor, limit, (id, _) => id)
+  }
+
+  state.thermometers.all_with_key(it => it.owner, caller.id).page(cursor, limit, (id, _) => id)
+}
