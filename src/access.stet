@@ -1,9 +1,10 @@
 // Who may see what. Handlers look inside rows only through these functions.
 import error
-import server/http { SignedIn }
+import server/http { SignedIn, Staff }
+import server/members
 import server/private_rows
 import server/store
-import ./roles
+import ./roles { Role }
 import ./state { lab, State, Thermometer }
 
 // A thermometer that the caller may see. Only `open` makes one.
@@ -43,4 +44,10 @@ pub fn thermometer_ids(
   }
 
   state.thermometers.all_with_key(it => it.owner, caller.id).page(cursor, limit, (id, _) => id)
+}
+
+// Only an admin appoints and dismisses technicians.
+pub fn to_appoint(caller: Staff<Text>) -> members.Permission {
+  if caller.role < Role.admin.level { fail error.forbidden() }
+  members.as_staff(caller)
 }

@@ -1,16 +1,23 @@
-// Joining, logging in and logging out.
-import server/http { Anyone, NoLimit, Request, Response, SignedIn }
+// Joining, logging in and out, and appointing technicians.
+import error
+import json { Json }
+import server/account
+import server/http { Anyone, NoLimit, Request, Response, SignedIn, Staff }
 import server/members
 import server/verbs { Verbs }
+import ./access
+import ./roles { Role }
 import ./state { database }
 
 pub fn add_routes(edit router: http.Router<Text>) {
   router.write("POST /logout", log_out)
+  router.write("PUT /members/:id/role", set_role)
 
   // These hash a password, so they get a longer time limit.
   router.with(members.slow, group => {
     group.write("POST /join", join)
     group.write("POST /login", log_in)
+    group.write("PUT /password", change_password)
   })
 }
 
@@ -25,4 +32,36 @@ fn log_in(_: Anyone<NoLimit>, request: Request) -> Response {
 
 fn log_out(caller: SignedIn<Text>, request: Request) -> Response {
   members.log_out(request, caller, database)
+}
+
+data PasswordChange is Json { old_password: account.Password, new_password: account.Password }
+
+// This ends all of the caller's sessions, and replies with a new token.
+fn change_password(caller: SignedIn<Text>, request: Request, change: PasswordChange) -> Response {
+  members.new_password(
+    request,
+    caller,
+    change.old_password,
+    change.new_password,
+    database,
+    (_, member) => member.to_response(),
+  )
+}
+
+// Nobody outranks an admin, so one who was made here could never be dismissed.
+table Appointment | role: Role {
+  customer        | :customer
+  technician      | :technician
+}
+
+data NewRole { appointment: Appointment }
+NewRole is Json { appointment as "role" }
+
+fn set_role(caller: Staff<Text>, request: Request, id: Str, new: NewRole) -> Response {
+  permission = access.to_appoint(caller)
+  database.write(request, caller, (_, tx) => {
+    _ = error.found(tx.members.get(id))
+    members.set_role(edit tx, id, new.appointment.role.level, permission, database)
+    http.empty(204)
+  })
 }

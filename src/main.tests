@@ -74,16 +74,48 @@ test "a customer sees only their own thermometers, and staff see them all" with 
   })
 }
 
+test "only an admin appoints and dismisses technicians" with scenarios {
+  with_server(() => {
+    (admin, ann, tess) = (log_in("admin"), sign_up("ann"), sign_up("tess"))
+    path = register(admin, ann)
+    (technician, customer) = (`{"role":"technician"}`, `{"role":"customer"}`)
+    expect tess.client.put("/members/{tess.id}/role", technician).status() == 403
+    expect admin.put("/members/{tess.id}/role", `{"role":"admin"}`).status() == 400
+    expect admin.put("/members/nobody/role", technician).status() == 404
+
+    expect admin.put("/members/{tess.id}/role", technician).status() == 204
+    expect tess.client.get(path).status() == 200
+    expect tess.client.post("/thermometers", details("S-2", ann.id)).status() == 201
+    expect tess.client.put("/members/{ann.id}/role", technician).status() == 403
+
+    expect admin.put("/members/{tess.id}/role", customer).status() == 204
+    expect tess.client.get(path).status() == 404
+  })
+}
+
+test "a new password ends the old sessions" with scenarios {
+  with_server(() => {
+    ann = sign_up("ann").client
+    reply = ann.put("/password", `{"old_password":"ann password","new_password":"a better one"}`)
+    expect ann.get("/thermometers").status() == 401
+    expect as_user("ann").with_login(reply).get("/thermometers").status() == 200
+    expect anonymous().post("/login", "name=ann&password=a+better+one", :form).status() == 200
+  })
+}
+
 // The next two tests find each route by themselves. If they can't make a request to one work,
 // send it one here.
 fn set_up_customer(name: Str) -> Customer {
   (staff, person) = (log_in("admin"), sign_up(name))
   _ = register(staff, person, "{name}'s")
+  password = "{name} password"
+  change = json.object().put("old_password", password).put("new_password", password).finish()
+  expect person.client.put("/password", change).status() == 200
   spare = log_in(name)
   Customer {
-    people: [person.client],
+    people: [log_in(name)],
     staff: [staff],
-    staff_only: ["POST /thermometers"],
+    staff_only: ["POST /thermometers", "/members/*"],
     leavers: [(spare, spare.new_request("POST", "/logout", ""))],
   }
 }
