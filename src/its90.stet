@@ -1,0 +1,79 @@
+// The International Temperature Scale of 1990 (ITS-90), as it applies to platinum resistance
+// thermometers: its fixed points, and the reference function that describes an ideal thermometer.
+import json { Json }
+
+pub type Kelvin = Decimal(5)
+
+// A resistance ratio W, which is the resistance at some temperature over that at the water point.
+pub type Ratio = F64 where it > 0.0 and it.is_finite(), "must be more than 0"
+
+// The fixed points, from coldest to hottest.
+pub table Point | kelvin: Kelvin {
+  hydrogen      | 13.8033
+  hydrogen_17k  | 17.035
+  hydrogen_20k  | 20.27
+  neon          | 24.5561
+  oxygen        | 54.3584
+  argon         | 83.8058
+  mercury       | 234.3156
+  water         | 273.16
+  gallium       | 302.9146
+  indium        | 429.7485
+  tin           | 505.078
+  zinc          | 692.677
+  aluminum      | 933.473
+  silver        | 1234.93
+}
+
+pub Point is Json
+
+// The scale's constants A0 to A12, for its equation 9a.
+const below_water: [F64] = [
+  -2.13534729, 3.18324720, -1.80143597, 0.71727204, 0.50344027, -0.61899395, -0.05332322,
+  0.28021362, 0.10715224, -0.29302865, 0.04459872, 0.11868632, -0.05248134,
+]
+
+// The scale's constants C0 to C9, for its equation 10a.
+const above_water: [F64] = [
+  2.78157254, 1.64650916, -0.13714390, -0.00649767, -0.00234444, 0.00511868, 0.00187982,
+  -0.00204472, -0.00046122, 0.00045724,
+]
+
+fn polynomial(coefficients: [F64], x: F64) -> F64 {
+  var sum = 0.0
+  for coefficient in reverse coefficients { sum = sum * x + coefficient }
+  sum
+}
+
+// The reference function, at a temperature in kelvin.
+fn reference(t: F64) -> F64 {
+  if t < 273.16 {
+    polynomial(below_water, ((t / 273.16).ln() + 1.5) / 1.5).exp()
+  } else {
+    polynomial(above_water, (t - 754.15) / 481.0)
+  }
+}
+
+const units_per_kelvin = 100_000.0
+
+// The ratio that the ideal thermometer has at this temperature.
+pub fn reference_ratio(kelvin: Kelvin) -> F64 { reference(F64(kelvin.units) / units_per_kelvin) }
+
+// The lowest reference ratio whose temperature rounds to `Kelvin.units(units)`.
+fn lowest_ratio_at(units: Int) -> F64 { reference((F64(units) - 0.5) / units_per_kelvin) }
+
+// The temperature at which the ideal thermometer has this ratio, to the nearest 0.01 mK. Returns
+// none if that's off the scale.
+//
+// This searches the reference function, because the scale's own inverse functions may be out by
+// 0.13 mK, and so wouldn't give back the fixed points.
+pub fn temperature_at(ratio: F64) -> Kelvin? {
+  var low = Point.hydrogen.kelvin.units, high = Point.silver.kelvin.units + 1
+  if not (lowest_ratio_at(low) <= ratio < lowest_ratio_at(high)) { return none }
+  while high - low > 1 {
+    middle = low + (high - low) / 2
+    if lowest_ratio_at(middle) <= ratio { low = middle } else { high = middle }
+  }
+
+  Kelvin.units(low)
+}
