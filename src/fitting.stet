@@ -1,0 +1,139 @@
+// Fits one subrange's deviation function to a thermometer's ratios.
+import json { Json }
+import ./its90 { Kelvin, Point, Ratio }
+import ./linear { Equation }
+import ./subranges { Measured, required_points, Subrange, Term }
+
+// A thermometer's current ratio at each point where it has been measured.
+pub type Ratios = Map<Point, Ratio>
+
+// How far a fit may be from one of its points. It's half of a `Kelvin`'s last place, so a point is
+// within it if its temperature rounds to the right one.
+pub const tolerance_kelvin = 0.000_005
+
+pub data Coefficient is Json { term: Term, value: F64 }
+
+// One subrange's deviation function.
+pub type Fit {
+  pub readonly subrange: Subrange,
+  pub readonly measured: List<Measured>,
+  pub readonly coefficients: List<Coefficient>,
+}
+  // It has exactly the points that its subrange requires.
+  claim @measured.map(each => each.point) == required_points(@subrange)
+  // It gives back the temperature of each one.
+  claim every each in @measured { temperature(@coefficients, each.ratio) == each.point.kelvin }
+
+pub Fit is Json
+
+// The ratio that the ideal thermometer would have, where this one has `ratio`.
+fn corrected(coefficients: [Coefficient], ratio: F64) -> F64 {
+  var deviation = 0.0
+  for each in coefficients { deviation += each.value * each.term.shape.at(ratio) }
+  ratio - deviation
+}
+
+fn temperature(coefficients: [Coefficient], ratio: F64) -> Kelvin? {
+  its90.temperature_at(corrected(coefficients, ratio))
+}
+
+pub type Outcome =
+  | fitted(Fit)
+  | incomplete(List<Point>)  // These required points haven't been measured.
+  | inconsistent             // They all have, but no thermometer could have those ratios.
+
+pub Outcome is Json
+
+pub fn fit(subrange: Subrange, ratios: Ratios) -> Outcome {
+  claim (result is :incomplete(_)) == required_points(subrange).any(point => not ratios.has(point))
+  claim if result is :fitted(made) {
+    made.subrange == subrange
+      and every each in made.measured { ratios.get(each.point) == each.ratio }
+  }
+
+  fit_to(subrange, own_ratios(subrange, ratios))
+}
+
+// A change at any other point makes no difference to a subrange's fit.
+pub proof fn other_points_are_ignored(subrange: Subrange, these: Ratios, those: Ratios) {
+  require every point in required_points(subrange) { identical(these.get(point), those.get(point)) }
+
+  claim if fit(subrange, these) returns this and fit(subrange, those) returns that {
+    identical(this, that)
+  }
+
+  map_same(required_points(subrange), point => these.get(point), point => those.get(point))
+  prove identical(own_ratios(subrange, these), own_ratios(subrange, those))
+}
+
+// The ratio at each of the subrange's points, or none where it hasn't been measured.
+fn own_ratios(subrange: Subrange, ratios: Ratios) -> List<Ratio?> {
+  required_points(subrange).map(point => ratios.get(point))
+}
+
+fn fit_to(subrange: Subrange, own: [Ratio?]) -> Outcome {
+  require own.size == required_points(subrange).size
+
+  claim (result is :incomplete(_)) == own.any(ratio => ratio is none)
+  claim if result is :fitted(made) {
+    made.subrange == subrange and every i, each in made.measured { own[i] == each.ratio }
+  }
+
+  var measured = List<Measured>(), missing = List<Point>()
+  for i, point in required_points(subrange) {
+    invariant missing.is_empty() == own[..i].all(ratio => ratio is not none)
+    invariant if missing.is_empty() {
+      measured.size == i and every j, each in measured {
+        each.point == required_points(subrange)[j] and own[j] == each.ratio
+      }
+    }
+
+    match own[i] {
+      some(ratio) => measured.push(Measured { point, ratio })
+      none => missing.push(point)
+    }
+  }
+
+  if not missing.is_empty() { return :incomplete(missing) }
+  coefficients = solve(subrange, measured) else return :inconsistent
+  if not measured.all(each => temperature(coefficients, each.ratio) == each.point.kelvin) {
+    return :inconsistent
+  }
+
+  :fitted(Fit { subrange, measured, coefficients })
+}
+
+// Returns the coefficients that go through every point, unless the curve would be impossible.
+fn solve(subrange: Subrange, measured: [Measured]) -> List<Coefficient>? {
+  if not is_rising(measured.map(each => F64(each.ratio))) { return none }
+
+  terms = subranges.terms(subrange, measured)
+  equations = measured.filter(each => each.point is not :water).map(each => Equation {
+    factors: terms.map(term => term.shape.at(each.ratio)),
+    total: each.ratio - its90.reference_ratio(each.point.kelvin),
+  })
+
+  values = try linear.solve(equations)
+  coefficients = List.filled_by(terms.size, i => Coefficient { term: terms[i], value: values[i] })
+
+  // A mistyped ratio can bend the curve back on itself, so that two ratios share a temperature.
+  low = subranges.ratio_at(measured, subrange.lowest)
+  high = subranges.ratio_at(measured, subrange.highest)
+  curve = samples(low, high).map(ratio => corrected(coefficients, ratio))
+  if is_rising(curve) { coefficients } else { none }
+}
+
+const sample_steps = 500
+
+// Ratios from `low` to `high`. They're closest at the cold end, where the curve bends most.
+fn samples(low: F64, high: F64) -> List<F64> {
+  List.filled_by(sample_steps + 1, i => low * (high / low).pow(F64(i) / F64(sample_steps)))
+}
+
+fn is_rising(values: [F64]) -> Bool {
+  for i in 1..values.size {
+    if not (values[i - 1] < values[i]) { return false }
+  }
+
+  true
+}
