@@ -37,6 +37,17 @@ fn temperature(coefficients: [Coefficient], ratio: F64) -> Kelvin? {
   its90.temperature_at(corrected(coefficients, ratio))
 }
 
+// Returns none if the ratio or its temperature is outside the subrange.
+pub fn Fit.convert(self, ratio: Ratio) -> Kelvin? {
+  // Beyond its points, the curve can turn back and give a temperature that's between them.
+  low = subranges.ratio_at(@measured, @subrange.lowest)
+  high = subranges.ratio_at(@measured, @subrange.highest)
+  if not (low <= ratio <= high) { return none }
+
+  kelvin = try temperature(@coefficients, ratio)
+  if @subrange.lowest.kelvin <= kelvin <= @subrange.highest.kelvin { kelvin } else { none }
+}
+
 pub type Outcome =
   | fitted(Fit)
   | incomplete(List<Point>)  // These required points haven't been measured.

@@ -1,0 +1,71 @@
+// All of a thermometer's fits, and the conversions that they allow.
+import json { Json }
+import ./fitting { Outcome, Ratios }
+import ./its90 { Kelvin, Point, Ratio }
+import ./subranges { required_points, Subrange }
+
+// What a thermometer's readings said at one time. `revision` is how many it had.
+pub data Snapshot is Json { thermometer: Text, revision: Int, ratios: Ratios }
+
+// What came of fitting each subrange, in the order of `Subrange.all`.
+pub type Calibration { pub readonly snapshot: Snapshot, outcomes: List<Outcome> }
+  claim @outcomes.size == Subrange.all.size
+  // Each fit was made from the snapshot's ratios.
+  claim every i, outcome in @outcomes {
+    if outcome is :fitted(fit) {
+      Int(fit.subrange) == i
+        and every each in fit.measured { @snapshot.ratios.get(each.point) == each.ratio }
+    }
+  }
+
+pub Calibration is Json
+
+pub fn Calibration.new(take snapshot: Snapshot) -> Calibration {
+  outcomes = Subrange.all.map(subrange => fitting.fit(subrange, snapshot.ratios))
+  Calibration { snapshot, outcomes }
+}
+
+pub fn Calibration.outcome(self, subrange: Subrange) -> Outcome { @outcomes[Int(subrange)] }
+
+pub data Conversion { subrange: Subrange, kelvin: Kelvin }
+
+pub type Refusal =
+  | incomplete(List<Point>)
+  | inconsistent
+  | out_of_range
+  | no_subrange  // None was named, and no fitted one covers the ratio.
+
+// Converts by the subrange that's wanted, or else by the narrowest fitted one that covers the
+// ratio.
+pub fn Calibration.convert(self, ratio: Ratio, wanted: Subrange?) -> Conversion {
+  claim if succeeds {
+    (wanted is none or wanted == result.subrange)
+      and required_points(result.subrange).all(point => @snapshot.ratios.has(point))
+      and result.subrange.lowest.kelvin <= result.kelvin <= result.subrange.highest.kelvin
+  }
+
+  // Nothing is extrapolated: the thermometer was measured on both sides of this ratio.
+  claim if succeeds {
+    @snapshot.ratios.get(result.subrange.lowest) is some(low)
+      and @snapshot.ratios.get(result.subrange.highest) is some(high)
+      and low <= ratio <= high
+  }
+
+  if wanted is some(subrange) { return @convert_by(subrange, ratio) }
+  for subrange in Subrange.all {
+    return @convert_by(subrange, ratio) catch _ { continue }
+  }
+
+  fail Refusal.no_subrange
+}
+
+fn Calibration.convert_by(self, subrange: Subrange, ratio: Ratio) -> Conversion {
+  match @outcomes[Int(subrange)] {
+    :fitted(fit) => Conversion {
+      subrange,
+      kelvin: fit.convert(ratio) else fail Refusal.out_of_range,
+    }
+    :incomplete(missing) => fail Refusal.incomplete(missing)
+    :inconsistent => fail Refusal.inconsistent
+  }
+}

@@ -1,0 +1,73 @@
+import ./model { Model }
+
+fn calibrated(take ratios: Ratios) -> Calibration {
+  Calibration(Snapshot { thermometer: "t1", revision: ratios.size, ratios })
+}
+
+type Thousandths = Int where 0 <= it <= 1000
+
+test "a made-up thermometer's ratio converts to its temperature" (
+  subrange: Subrange,
+  part: Thousandths,
+) {
+  (low, high) = (subrange.lowest.kelvin.units, subrange.highest.kelvin.units)
+  kelvin = Kelvin.units(low + (high - low) * part / 1000)
+  thermometer = Model { subrange }
+  calibration = calibrated(thermometer.ratios())
+  expect calibration.convert(thermometer.ratio(kelvin), subrange) == Conversion { subrange, kelvin }
+}
+
+test "a subrange converts its own points, and nothing past its ends" {
+  (subrange, ratios) = (each(Subrange.all), model.all_ratios())
+  calibration = calibrated(ratios)
+  for point in required_points(subrange) {
+    ratio = ratios.get(point) else panic("every point was measured")
+    if subrange is :neon_water and point is :hydrogen {
+      expect calibration.convert(ratio, subrange) fails :out_of_range
+    } else {
+      expect calibration.convert(ratio, subrange).kelvin == point.kelvin
+    }
+
+    if point == subrange.lowest {
+      expect calibration.convert(ratio.nextafter(0.0), subrange) fails :out_of_range
+    }
+
+    if point == subrange.highest {
+      expect calibration.convert(ratio.nextafter(9.0), subrange) fails :out_of_range
+    }
+  }
+}
+
+test "a ratio far outside the points is refused, though the curve comes back between them" {
+  // With these, W - deviation(W) is 1.5 near W = 1.5, and again near W = 18.
+  calibration = calibrated(Map.of_pairs([
+    (Point.water, Ratio(1.0)),
+    (Point.tin, Ratio(1.9432)),
+    (Point.zinc, Ratio(2.7405)),
+  ]))
+  expect calibration.convert(1.5, :water_zinc).kelvin > 273.16
+  expect calibration.convert(18.0, :water_zinc) fails :out_of_range
+}
+
+test "with no subrange named, the narrowest one that's fitted and covers the ratio is used" {
+  var ratios = model.all_ratios()
+  expect calibrated(ratios).convert(1.05, none).subrange is :water_gallium
+  expect calibrated(ratios).convert(0.9, none).subrange is :mercury_gallium
+  expect calibrated(ratios).convert(0.005, none).subrange is :hydrogen_water
+  expect calibrated(ratios).convert(4.0, none).subrange is :water_silver
+  expect calibrated(ratios).convert(each(0.001, 4.3), none) fails :no_subrange
+
+  _ = ratios.swap_remove(:gallium)
+  expect calibrated(ratios).convert(1.05, none).subrange is :water_indium
+  ratios[:indium] = 0.9
+  expect calibrated(ratios).convert(1.05, none).subrange is :water_zinc
+}
+
+test "a named subrange that has no fit says why, and no other stands in for it" {
+  var ratios = model.all_ratios()
+  _ = ratios.swap_remove(:indium)
+  ratios[:aluminum] = 2.0
+  expect calibrated(ratios).convert(1.5, :water_tin) fails :incomplete([:indium])
+  expect calibrated(ratios).convert(1.5, :water_aluminum) fails :inconsistent
+  expect calibrated(Ratios()).convert(1.0, none) fails :no_subrange
+}
