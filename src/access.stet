@@ -2,7 +2,7 @@
 import error
 import server/http { SignedIn, Staff }
 import server/members
-import server/private_rows
+import server/private_rows { Private, Reader }
 import server/store
 import ./roles { Role }
 import ./state { lab, State, Thermometer }
@@ -12,6 +12,14 @@ pub check Opened {
   pub readonly id: Text,
   pub readonly owner: Text,
   pub readonly thermometer: Thermometer,
+  reader: Reader,
+}
+
+// Looks inside one of this thermometer's records.
+pub fn Opened.read<T: Copy>(self, stored: Private<T>) -> T {
+  claim stored.owner == @reader.owner
+
+  stored.read(@reader) else panic("a record belongs to the thermometer that it's filed under")
 }
 
 fn may_see(caller: SignedIn<Text>, owner: Str) -> Bool {
@@ -24,12 +32,12 @@ pub fn open(state: State, caller: SignedIn<Text>, id: Str) -> Opened {
     == (state.thermometers.row(id) is some(row)
       and (caller.role >= 1 or (row.owner == caller.id and row.owner != lab)))
 
-  claim if succeeds { result.id == id }
+  claim if succeeds { result.id == id and result.reader.owner == id }
 
   stored = error.found(state.thermometers.get(id))
   if not may_see(caller, stored.owner) { fail error.not_found() }
   thermometer = stored.read(private_rows.read_as(stored.owner)) else panic("the owner is the row's")
-  Opened { id, owner: stored.owner, thermometer }
+  Opened { id, owner: stored.owner, thermometer, reader: private_rows.read_as(id) }
 }
 
 // One page of the ids of the thermometers that the caller may see.

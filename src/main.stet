@@ -12,6 +12,7 @@ import server/private_rows
 import server/saved_state
 import ./access
 import ./accounts
+import ./readings
 import ./roles { Role }
 import ./state { database }
 import ./thermometers
@@ -22,6 +23,7 @@ claim never uses private_rows.read_as except [access.open]
 fn add_routes(edit router: http.Router<Text>) {
   accounts.add_routes(edit router)
   thermometers.add_routes(edit router)
+  readings.add_routes(edit router)
   router.health("/healthz", () => true)
 }
 

@@ -1,5 +1,6 @@
 // These tests run the real server on a simulated network, disk and clock.
 import json
+import tasks
 import server/access_test { Customer }
 import server/request_search
 import server/scenarios { Reply, TestClient, anonymous, as_user }
@@ -28,6 +29,10 @@ fn details(serial: Str, customer: Str) -> Text {
 fn register(staff: TestClient, customer: Person, serial: Str = "S-1") -> Text {
   id = staff.post("/thermometers", details(serial, customer.id)).text_at("id")
   "/thermometers/{id}"
+}
+
+fn record(staff: TestClient, path: Str, point: Str, ratio: Str) -> Reply {
+  staff.post("{path}/readings", "\{\"point\":\"{point}\",\"ratio\":{ratio}}")
 }
 
 fn is_refused(reply: Reply, status: Int, code: Str) -> Bool {
@@ -103,11 +108,69 @@ test "a new password ends the old sessions" with scenarios {
   })
 }
 
+test "readings are listed in the order they were recorded, with who recorded them" with scenarios {
+  with_server(() => {
+    (admin, ann) = (enter("/login", "admin"), sign_up("ann"))
+    (path, other) = (register(admin.client, ann), register(admin.client, ann))
+    expect record(admin.client, path, "tin", "1.89261").int_at("revision") == 1
+    expect record(admin.client, other, "zinc", "2.5686").int_at("revision") == 1
+    expect record(admin.client, path, "tin", "1.8926234567891").int_at("revision") == 2
+
+    listed = ann.client.get("{path}/readings")
+    expect listed.int_at("items.size") == 2 and listed.json_at("items.0.ratio") == "1.89261"
+    expect listed.json_at("items.1.ratio") == "1.8926234567891"
+    expect listed.text_at("items.1.recorded_by") == admin.id
+  })
+}
+
+test "a reading needs staff, a thermometer, a fixed point and a possible ratio" with scenarios {
+  with_server(() => {
+    (staff, ann) = (log_in("admin"), sign_up("ann"))
+    path = register(staff, ann)
+    expect record(ann.client, path, "tin", "1.8926").status() == 403
+    expect record(staff, "/thermometers/none", "tin", "1.8926").status() == 404
+    expect record(staff, path, "lead", "2.2").status() == 400
+    expect record(staff, path, "water", "25.5").status() == 400
+    for ratio in ["0", "-1.8926", "1e999", "null", `"1.8926"`] {
+      expect record(staff, path, "tin", ratio).status() == 400
+    }
+
+    expect staff.get("{path}/readings").int_at("items.size") == 0
+  })
+}
+
+// This runs many times, with a crash, a power loss or a disk fault at each write in turn.
+test "whatever fails, an acknowledged reading is kept and a retry doesn't record it twice"
+    with scenarios {
+  with_server(() => {
+    staff = log_in("admin")
+    path = register(staff, sign_up("ann"))
+    replies = simulate(() => tasks.map_index(3, i => record_once(staff, path, i)))
+
+    saved = staff.get("{path}/readings")
+    for i, reply in replies {
+      if reply.end is :status(201) {
+        expect saved.json_at("items.{reply.int_at("revision") - 1}.ratio") == "1.89{i + 1}"
+      }
+    }
+
+    retries = tasks.map_index(3, i => record_once(staff, path, i))
+    expect retries.map(reply => reply.int_at("revision")).sorted() == [1, 2, 3]
+    expect staff.get("{path}/readings").int_at("items.size") == 3
+  })
+}
+
+fn record_once(staff: TestClient, path: Str, i: Int) -> Reply {
+  record(staff.with_header("idempotency-key", "key-{i}"), path, "tin", "1.89{i + 1}")
+}
+
 // The next two tests find each route by themselves. If they can't make a request to one work,
 // send it one here.
 fn set_up_customer(name: Str) -> Customer {
   (staff, person) = (log_in("admin"), sign_up(name))
-  _ = register(staff, person, "{name}'s")
+  path = register(staff, person, "{name}'s")
+  _ = record(staff, path, "water", "1")
+  _ = record(staff, path, "gallium", "1.11812")
   password = "{name} password"
   change = json.object().put("old_password", password).put("new_password", password).finish()
   expect person.client.put("/password", change).status() == 200
@@ -115,7 +178,7 @@ fn set_up_customer(name: Str) -> Customer {
   Customer {
     people: [log_in(name)],
     staff: [staff],
-    staff_only: ["POST /thermometers", "/members/*"],
+    staff_only: ["POST /thermometers", "POST /thermometers/:id/readings", "/members/*"],
     leavers: [(spare, spare.new_request("POST", "/logout", ""))],
   }
 }

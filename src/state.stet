@@ -2,6 +2,7 @@
 import server/private_rows { Private }
 import server/saved_state { Tx }
 import server/store
+import ./its90 { Point, Ratio }
 import ./roles
 
 pub type Serial = Text where not it.is_blank() and it.size <= 200, "must be 1 to 200 bytes of text"
@@ -17,25 +18,54 @@ pub ThermometerIndexes is store.Indexes<Text, Private<Thermometer>> {
   fn add_keys(edit self, _id: Text, stored: Private<Thermometer>) { @owner.add(stored.owner) }
 }
 
+pub data Reading { point: Point, ratio: Ratio, recorded_by: Text, recorded_at: Moment }
+
 pub type State {
   // By id. A row's owner is its customer, or `lab`.
   pub thermometers: store.Table<Text, Private<Thermometer>, store.InMemory, ThermometerIndexes> =
     store.Table(),
+  // By thermometer and revision, which counts from 1. A row's owner is its thermometer.
+  pub readings: store.Table<(Text, Int), Private<Reading>> = store.Table(),
 }
 
 pub State is store.Tables
 
 pub const database = saved_state.Database<State>.new()
 
+// How many readings a thermometer has. None is ever removed, so a revision never comes twice.
+pub fn State.revision(self, id: Str) -> Int { @readings.count_under(id) }
+
 pub State is saved_state.Stored {
   keeps_members = true
 
   fn rules(before: State, after: State, edit tx: Tx) {
     // A new table won't compile until it's listed here.
-    State { thermometers } = after
+    State { thermometers, readings } = after
 
     is_staff = roles.is_staff(tx.role)
     only_staff = thermometers.all_changes(before.thermometers, (_, _, _) => is_staff)
+      and readings.all_changes(before.readings, (_, _, _) => is_staff)
     tx.guard_rule("only staff change the lab's records", only_staff)
+
+    history_is_fixed = readings.all_old_rows(before.readings, _ => false)
+    tx.guard_rule("a reading is never changed or removed", history_is_fixed)
+
+    in_sequence = readings.all_changes(before.readings, ((id, revision), _, _) => {
+      before.revision(id) < revision <= after.revision(id)
+    })
+
+    tx.guard_rule("a new reading takes the next revision", in_sequence)
+
+    readings_filed =
+      readings.all_changes(before.readings, ((id, _), _, row) => after.is_filed(id, row))
+    tx.guard_rule("a record belongs to the thermometer that it's filed under", readings_filed)
+
+    none_removed = thermometers.all_changes(before.thermometers, (_, _, row) => row is not none)
+    tx.guard_rule("a thermometer is never removed", none_removed)
   }
+}
+
+fn State.is_filed<T>(self, id: Str, row: Private<T>?) -> Bool {
+  stored = row else return true
+  stored.owner == id and @thermometers.has(id)
 }

@@ -2,10 +2,12 @@
 // would notice if a rule were weakened or removed.
 import ./roles { Role }
 
-// Returns whether the rules let someone in `role` make this edit to a lab with one thermometer.
+// Returns whether the rules let someone in `role` make this edit to a lab with one thermometer,
+// which has one reading.
 fn is_allowed(role: Role, make_edit: fn(edit State)) -> Bool {
   var before = State {}
   add_thermometer(edit before, "t1")
+  add_reading(edit before, "t1", 1)
   var after = copy before, tx = saved_state.fake_tx("ann", Moment.epoch(), role: role.level)
   make_edit(edit after)
   saved_state.run_rules(before, after, edit tx)
@@ -16,7 +18,31 @@ fn add_thermometer(edit state: State, id: Str) {
   state.thermometers.put(id, Private("ann", Thermometer { serial: "S-1" }))
 }
 
+fn reading(owner: Str, ratio: Ratio) -> Private<Reading> {
+  Private(owner, Reading { point: :tin, ratio, recorded_by: "ann", recorded_at: Moment.epoch() })
+}
+
+fn add_reading(edit state: State, id: Str, revision: Int, ratio: Ratio = 1.89) {
+  state.readings.put((id, revision), reading(id, ratio))
+}
+
 test "only staff change the lab's records" {
   role = each(Role.all)
   expect is_allowed(role, state => add_thermometer(edit state, "t2")) == (role is not :customer)
+  expect is_allowed(role, state => add_reading(edit state, "t1", 2)) == (role is not :customer)
+}
+
+test "a reading is never changed or removed, and nor is its thermometer" {
+  expect not is_allowed(:admin, state => add_reading(edit state, "t1", 1, ratio: 1.9))
+  expect not is_allowed(:admin, state => state.readings.remove(("t1", 1)))
+  expect not is_allowed(:admin, state => state.thermometers.remove("t1"))
+}
+
+test "a new reading takes the next revision" {
+  expect not is_allowed(:admin, state => add_reading(edit state, "t1", each(0, 3)))
+}
+
+test "a record belongs to the thermometer that it's filed under" {
+  expect not is_allowed(:admin, state => add_reading(edit state, "t2", 1))
+  expect not is_allowed(:admin, state => state.readings.put(("t1", 2), reading("t2", 1.89)))
 }

@@ -1,0 +1,59 @@
+// The routes that record and list a thermometer's fixed-point readings.
+import error
+import json { Json }
+import server/http { Created, Reply, Request, Response, SignedIn, Staff }
+import server/private_rows { Private }
+import server/saved_state { Tx }
+import server/verbs { Verbs }
+import ./access
+import ./its90 { Point, Ratio }
+import ./paging { Page, Wanted }
+import ./state { database, Reading, State }
+
+pub fn add_routes(edit router: http.Router<Text>) {
+  router.write("POST /thermometers/:id/readings", record)
+  router.read("GET /thermometers/:id/readings", list)
+}
+
+data NewReading is Json { point: Point, ratio: Ratio }
+  where point is not :water or ratio == 1.0, "the ratio at the water point is 1 by definition"
+
+data ReadingReply is Json {
+  revision: Int,
+  point: Point,
+  ratio: Ratio,
+  recorded_by: Text,
+  recorded_at: Moment,
+}
+
+fn reply_for(revision: Int, reading: Reading) -> ReadingReply {
+  Reading { point, ratio, recorded_by, recorded_at } = reading
+  ReadingReply { revision, point, ratio, recorded_by, recorded_at }
+}
+
+fn record(caller: Staff<Text>, request: Request, id: Str, new: NewReading) -> Response {
+  database.write(request, caller, (state, tx) => {
+    Created(append(edit state, tx, id, new.point, new.ratio)).respond()
+  })
+}
+
+fn append(edit state: State, tx: Tx, id: Str, point: Point, ratio: Ratio) -> ReadingReply {
+  if not state.thermometers.has(id) { fail error.not_found() }
+  revision = state.revision(id) + 1
+  reading = Reading { point, ratio, recorded_by: tx.user_id, recorded_at: tx.now }
+  state.readings.insert((id, revision), Private(id, reading))
+  reply_for(revision, reading)
+}
+
+fn list(caller: SignedIn<Text>, request: Request, id: Str, wanted: Wanted) -> Page<ReadingReply> {
+  database.read(request, state => {
+    opened = access.open(state, caller, id)
+    page = state.readings.all()
+      .under(id)
+      .page(wanted.from, wanted.limit, ((_, revision), stored) => {
+        reply_for(revision, opened.read(stored))
+      })
+
+    Page { items: page.items, next: page.next }
+  })
+}
