@@ -5,6 +5,7 @@ import cores
 import settings
 import system
 import server/auth
+import server/cached
 import server/config
 import server/http
 import server/members
@@ -12,6 +13,8 @@ import server/private_rows
 import server/saved_state
 import ./access
 import ./accounts
+import ./current
+import ./fits
 import ./readings
 import ./roles { Role }
 import ./state { database }
@@ -24,6 +27,7 @@ fn add_routes(edit router: http.Router<Text>) {
   accounts.add_routes(edit router)
   thermometers.add_routes(edit router)
   readings.add_routes(edit router)
+  fits.add_routes(edit router)
   router.health("/healthz", () => true)
 }
 
@@ -43,7 +47,8 @@ fn main() {
 
   // Check the settings first, since opening the data may upgrade it, and that can't be undone.
   http_config.validate(host)
-  with saved_state.Store = database.open() {
+  with saved_state.Store = database.open(),
+      settings.Given = settings.give(cached.new(current.Fitter {})) {
     members.add_admin_from_env("ADMIN_NAME", "ADMIN_PASSWORD", database, role: Role.admin.level)
     cores.each(config.core_count(port), _ => {
       http.serve(

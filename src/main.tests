@@ -3,7 +3,7 @@ import json
 import tasks
 import server/access_test { Customer }
 import server/request_search
-import server/scenarios { Reply, TestClient, anonymous, as_user }
+import server/scenarios { Reply, TestClient, anonymous, as_user, kill, start }
 import server/two_worlds
 
 fn with_server(scene: fn()) {
@@ -162,6 +162,87 @@ test "whatever fails, an acknowledged reading is kept and a retry doesn't record
 
 fn record_once(staff: TestClient, path: Str, i: Int) -> Reply {
   record(staff.with_header("idempotency-key", "key-{i}"), path, "tin", "1.89{i + 1}")
+}
+
+fn number_at(reply: Reply, path: Str) -> F64 {
+  reply.json_at(path).to_float() else panic("{path} isn't a number")
+}
+
+// What `a` has to be in the subrange from water to gallium, to 1e-7.
+fn gallium_coefficient(ratio: F64) -> F64 { (ratio - 1.11813889) / (ratio - 1.0) }
+
+fn has_gallium_fit(fits: Reply, ratio: F64) -> Bool {
+  a = number_at(fits, "subranges.water_gallium.coefficients.a")
+  (a - gallium_coefficient(ratio)).abs() < 1e-7
+}
+
+test "a subrange is fitted once all of its points are measured" with scenarios {
+  with_server(() => {
+    (staff, ann) = (log_in("admin"), sign_up("ann"))
+    path = register(staff, ann)
+    _ = record(staff, path, "gallium", "1.11812")
+    before = ann.client.get("{path}/fits")
+    expect before.json_at("subranges.water_gallium")
+      == `{"status":"incomplete","lowest_kelvin":273.16000,"highest_kelvin":302.91460,"missing":["water"]}`
+
+    _ = record(staff, path, "water", "1")
+    _ = record(staff, path, "indium", "0.5")
+    after = ann.client.get("{path}/fits")
+    expect after.text_at("subranges.water_gallium.status") == "fitted"
+      and has_gallium_fit(after, 1.11812)
+    expect after.json_at("subranges.water_gallium.points.1")
+      == `{"point":"gallium","ratio":1.11812}`
+    expect after.text_at("subranges.water_indium.status") == "inconsistent"
+    expect after.json_at("subranges.water_zinc.missing") == `["tin","zinc"]`
+    expect after.header("cache-control") == "no-store"
+  })
+}
+
+test "fits are the same each time they're looked at, until there's a new reading" with scenarios {
+  with_server(() => {
+    (staff, ann) = (log_in("admin"), sign_up("ann"))
+    (path, other) = (register(staff, ann), register(staff, ann))
+    for (thermometer, ratio) in [(path, "1.11812"), (other, "1.11809")] {
+      _ = record(staff, thermometer, "water", "1")
+      _ = record(staff, thermometer, "gallium", ratio)
+    }
+
+    first = staff.get("{path}/fits")
+    expect ann.client.get("{path}/fits").body == first.body
+    expect has_gallium_fit(staff.get("{other}/fits"), 1.11809)
+
+    for i, ratio in [1.11811, 1.11811, 1.11812] {
+      _ = record(staff, path, "gallium", "{ratio}")
+      fits = ann.client.get("{path}/fits")
+      expect fits.int_at("revision") == 3 + i and has_gallium_fit(fits, ratio)
+    }
+
+    last = staff.get("{path}/fits")
+    kill()
+    start([])
+    expect staff.get("{path}/fits").body == last.body
+  })
+}
+
+test "technicians who record at the same time never see a fit from before their own reading"
+    with scenarios {
+  with_server(() => {
+    staff = log_in("admin")
+    path = register(staff, sign_up("ann"))
+    _ = record(staff, path, "water", "1")
+    seen = simulate(only: [], () => tasks.map_index(3, i => {
+      _ = staff.get("{path}/fits")
+      revision = record(staff, path, "gallium", "1.1181{i}").int_at("revision")
+      (revision, staff.get("{path}/fits"))
+    }))
+
+    history = staff.get("{path}/readings")
+    for (recorded, fits) in seen {
+      revision = fits.int_at("revision")
+      expect revision >= recorded
+      expect has_gallium_fit(fits, number_at(history, "items.{revision - 1}.ratio"))
+    }
+  })
 }
 
 // The next two tests find each route by themselves. If they can't make a request to one work,

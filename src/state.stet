@@ -20,12 +20,22 @@ pub ThermometerIndexes is store.Indexes<Text, Private<Thermometer>> {
 
 pub data Reading { point: Point, ratio: Ratio, recorded_by: Text, recorded_at: Moment }
 
+// By thermometer and the name of a point.
+pub data ReadingIndexes { point: store.Index<(Text, Text)> }
+
+pub ReadingIndexes is store.Indexes<(Text, Int), Private<Reading>> {
+  fn add_keys(edit self, key: (Text, Int), stored: Private<Reading>) {
+    @point.add((key.0, stored.read_for_index(@point).point.name))
+  }
+}
+
 pub type State {
   // By id. A row's owner is its customer, or `lab`.
   pub thermometers: store.Table<Text, Private<Thermometer>, store.InMemory, ThermometerIndexes> =
     store.Table(),
   // By thermometer and revision, which counts from 1. A row's owner is its thermometer.
-  pub readings: store.Table<(Text, Int), Private<Reading>> = store.Table(),
+  pub readings: store.Table<(Text, Int), Private<Reading>, store.InMemory, ReadingIndexes> =
+    store.Table(),
 }
 
 pub State is store.Tables
