@@ -13,6 +13,7 @@ import server/private_rows
 import server/saved_state
 import ./access
 import ./accounts
+import ./conversions
 import ./current
 import ./fits
 import ./readings
@@ -28,6 +29,7 @@ fn add_routes(edit router: http.Router<Text>) {
   thermometers.add_routes(edit router)
   readings.add_routes(edit router)
   fits.add_routes(edit router)
+  conversions.add_routes(edit router)
   router.health("/healthz", () => true)
 }
 

@@ -245,6 +245,55 @@ test "technicians who record at the same time never see a fit from before their 
   })
 }
 
+// Registers a thermometer with a fit from water to zinc, and returns its path.
+fn zinc_thermometer(staff: TestClient, customer: Person) -> Text {
+  path = register(staff, customer)
+  for (point, ratio) in [("water", "1"), ("tin", "1.8926"), ("zinc", "2.5686")] {
+    expect record(staff, path, point, ratio).status() == 201
+  }
+
+  path
+}
+
+test "a ratio is converted by the latest readings" with scenarios {
+  with_server(() => {
+    (staff, ann) = (log_in("admin"), sign_up("ann"))
+    path = zinc_thermometer(staff, ann)
+    expect ann.client.get("{path}/temperature?ratio=1.8926").body
+      == `{"serial":"S-1","revision":3,"subrange":"water_zinc","kelvin":505.07800,"celsius":231.92800}`
+    expect staff.get("{path}/temperature?ratio=1&subrange=water_zinc").json_at("celsius")
+      == "0.01000"
+    expect staff.get("{path}/temperature?ratio=2.5686").json_at("kelvin") == "692.67700"
+
+    _ = record(staff, path, "zinc", "2.5685")
+    expect staff.get("{path}/temperature?ratio=2.5685").json_at("kelvin") == "692.67700"
+    expect is_refused(staff.get("{path}/temperature?ratio=2.5686"), 422, "no_subrange")
+  })
+}
+
+test "a refused conversion says why" with scenarios {
+  with_server(() => {
+    staff = log_in("admin")
+    path = zinc_thermometer(staff, sign_up("ann"))
+    url = "{path}/temperature"
+    expect is_refused(staff.get("{url}?ratio=0.99999&subrange=water_zinc"), 422, "out_of_range")
+    expect is_refused(staff.get("{url}?ratio=2.56861&subrange=water_zinc"), 422, "out_of_range")
+
+    incomplete = staff.get("{url}?ratio=1.5&subrange=water_silver")
+    expect is_refused(incomplete, 422, "incomplete")
+    expect incomplete.text_at("message") == "that subrange has no reading at aluminum or silver"
+
+    _ = record(staff, path, "tin", "2.8926")
+    expect is_refused(staff.get("{url}?ratio=1.5&subrange=water_zinc"), 422, "inconsistent")
+
+    for query in [
+      "", "ratio=0", "ratio=NaN", "ratio=inf", "ratio=1.5&subrange=", "ratio=1.5&subrange=zinc",
+    ] {
+      expect staff.get("{url}?{query}").status() == 400
+    }
+  })
+}
+
 // The next two tests find each route by themselves. If they can't make a request to one work,
 // send it one here.
 fn set_up_customer(name: Str) -> Customer {
@@ -252,6 +301,7 @@ fn set_up_customer(name: Str) -> Customer {
   path = register(staff, person, "{name}'s")
   _ = record(staff, path, "water", "1")
   _ = record(staff, path, "gallium", "1.11812")
+  expect person.client.get("{path}/temperature?ratio=1.1&subrange=water_gallium").status() == 200
   password = "{name} password"
   change = json.object().put("old_password", password).put("new_password", password).finish()
   expect person.client.put("/password", change).status() == 200
@@ -273,12 +323,15 @@ test "no sequence of requests breaks a rule" (seed: request_search.Seed) with sc
   request_search.run(with_server, seed, set_up_customer)
 }
 
+// This tries every word of the scene in every input, so it has a smaller set-up of its own.
 test "nobody else can tell that Ann has a thermometer" with scenarios {
+  set_time_limit(3m)
   two_worlds.run(with_server, worlds => {
-    (staff, ann, bo) = (log_in("admin"), sign_up("ann"), set_up_customer("bo").people[0])
+    (staff, ann, bo) = (log_in("admin"), sign_up("ann"), sign_up("bo"))
+    _ = register(staff, bo)
     _ = worlds.secretly(
       owner: ann.client,
-      outsiders: [bo, anonymous()],
+      outsiders: [bo.client, anonymous()],
       () => staff.post("/thermometers", details("secret", ann.id)),
     )
   })

@@ -1,0 +1,70 @@
+// The route that converts a thermometer's resistance ratio to a temperature.
+import error
+import json { Json }
+import server/http { Request, SignedIn }
+import server/verbs { Verbs }
+import ./calibration { Refusal }
+import ./current { Current }
+import ./its90 { Kelvin, Point, Ratio }
+import ./subranges { Subrange }
+
+pub fn add_routes(edit router: http.Router<Text>) {
+  router.read("GET /thermometers/:id/temperature", convert)
+}
+
+data Question { ratio: Ratio, subrange: Subrange? }
+
+// A blank subrange is a mistake, and not a request for whichever one suits.
+Question is http.Query { null_is_none = false }
+
+type Celsius = Decimal(5)
+
+data TemperatureReply is Json {
+  serial: Text,
+  revision: Int,
+  subrange: Subrange,
+  kelvin: Kelvin,
+  celsius: Celsius,
+}
+
+fn to_celsius(kelvin: Kelvin) -> Celsius { Celsius.units((kelvin - 273.15).units) }
+
+fn convert(
+  caller: SignedIn<Text>,
+  request: Request,
+  id: Str,
+  question: Question,
+) -> TemperatureReply {
+  Current { serial, calibration } = current.look_up(caller, request, id)
+  found = calibration.convert(question.ratio, question.subrange) catch refusal {
+    fail error_for(refusal)
+  }
+
+  TemperatureReply {
+    serial,
+    revision: calibration.snapshot.revision,
+    subrange: found.subrange,
+    kelvin: found.kelvin,
+    celsius: to_celsius(found.kelvin),
+  }
+}
+
+fn error_for(refusal: Refusal) -> error.Error {
+  match refusal {
+    :incomplete(missing) => error.new(422, lacking(missing), code: "incomplete")
+    :inconsistent =>
+      error.new(422, "that subrange's readings can't all be right", code: "inconsistent")
+    :out_of_range =>
+      error.new(422, "the ratio is outside that subrange's points", code: "out_of_range")
+    :no_subrange => error.new(422, "no fitted subrange covers the ratio", code: "no_subrange")
+  }
+}
+
+fn lacking(missing: [Point]) -> error.Sentence {
+  var sentence: error.Sentence = "that subrange has no reading at"
+  for i, point in missing {
+    sentence = if i == 0 { "{sentence} {point}" } else { "{sentence} or {point}" }
+  }
+
+  sentence
+}
