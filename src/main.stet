@@ -13,6 +13,7 @@ import server/private_rows
 import server/saved_state
 import ./access
 import ./accounts
+import ./certificates
 import ./conversions
 import ./current
 import ./fits
@@ -30,6 +31,7 @@ fn add_routes(edit router: http.Router<Text>) {
   readings.add_routes(edit router)
   fits.add_routes(edit router)
   conversions.add_routes(edit router)
+  certificates.add_routes(edit router)
   router.health("/healthz", () => true)
 }
 

@@ -3,7 +3,7 @@ import json
 import tasks
 import server/access_test { Customer }
 import server/request_search
-import server/scenarios { Reply, TestClient, anonymous, as_user, kill, start }
+import server/scenarios { Reply, TestClient, anonymous, as_user, kill, power_loss, start }
 import server/two_worlds
 
 fn with_server(scene: fn()) {
@@ -294,6 +294,65 @@ test "a refused conversion says why" with scenarios {
   })
 }
 
+const scan: [u8] = ['%', 'P', 'D', 'F', 0, 255, 13, 10, 200]
+
+fn attach(staff: TestClient, path: Str, name: Str = "scan.pdf", bytes: [u8] = scan) -> Reply {
+  staff.with_header("content-type", "application/pdf")
+    .call_with_bytes("POST", "{path}/certificates?name={name}", bytes)
+}
+
+test "a certificate comes back as it was sent, to staff and its customer alone" with scenarios {
+  with_server(() => {
+    (staff, ann, bo) = (log_in("admin"), sign_up("ann"), sign_up("bo"))
+    (path, bos) = (register(staff, ann), register(staff, bo))
+    id = attach(staff, path).text_at("id")
+    power_loss()
+    start([])
+
+    listed = ann.client.get("{path}/certificates")
+    expect listed.int_at("items.size") == 1 and listed.text_at("items.0.id") == id
+    expect listed.text_at("items.0.name") == "scan.pdf"
+      and listed.int_at("items.0.bytes") == scan.size
+    for client in [staff, ann.client] {
+      file = client.get("{path}/certificates/{id}")
+      expect file.bytes() == scan and file.header("content-type") == "application/pdf"
+    }
+
+    for theirs in [path, bos] {
+      expect bo.client.get("{theirs}/certificates/{id}").status() == 404
+    }
+  })
+}
+
+test "a certificate needs staff, a thermometer, a name and some bytes" with scenarios {
+  with_server(() => {
+    (staff, ann) = (log_in("admin"), sign_up("ann"))
+    path = register(staff, ann)
+    expect attach(ann.client, path).status() == 403
+    expect attach(staff, "/thermometers/none").status() == 404
+    expect attach(staff, path, name: "").status() == 400
+    expect is_refused(attach(staff, path, bytes: []), 400, "empty")
+    expect staff.get("{path}/certificates").int_at("items.size") == 0
+  })
+}
+
+test "whatever fails, an acknowledged certificate is kept and a retry doesn't attach it twice"
+    with scenarios {
+  with_server(() => {
+    staff = log_in("admin")
+    path = register(staff, sign_up("ann"))
+    once = staff.with_header("idempotency-key", "k")
+    reply = simulate(() => attach(once, path))
+    if reply.end is :status(201) {
+      expect staff.get("{path}/certificates/{reply.text_at("id")}").bytes() == scan
+    }
+
+    id = attach(once, path).text_at("id")
+    expect staff.get("{path}/certificates/{id}").bytes() == scan
+    expect staff.get("{path}/certificates").int_at("items.size") == 1
+  })
+}
+
 // The next two tests find each route by themselves. If they can't make a request to one work,
 // send it one here.
 fn set_up_customer(name: Str) -> Customer {
@@ -302,6 +361,7 @@ fn set_up_customer(name: Str) -> Customer {
   _ = record(staff, path, "water", "1")
   _ = record(staff, path, "gallium", "1.11812")
   expect person.client.get("{path}/temperature?ratio=1.1&subrange=water_gallium").status() == 200
+  expect attach(staff, path, "{name}.pdf", "{name}'s scan").status() == 201
   password = "{name} password"
   change = json.object().put("old_password", password).put("new_password", password).finish()
   expect person.client.put("/password", change).status() == 200
@@ -309,7 +369,12 @@ fn set_up_customer(name: Str) -> Customer {
   Customer {
     people: [log_in(name)],
     staff: [staff],
-    staff_only: ["POST /thermometers", "POST /thermometers/:id/readings", "/members/*"],
+    staff_only: [
+      "POST /thermometers",
+      "POST /thermometers/:id/readings",
+      "POST /thermometers/:id/certificates",
+      "/members/*",
+    ],
     leavers: [(spare, spare.new_request("POST", "/logout", ""))],
   }
 }
@@ -320,6 +385,7 @@ test "each route keeps customers apart" with scenarios {
 }
 
 test "no sequence of requests breaks a rule" (seed: request_search.Seed) with scenarios {
+  set_time_limit(5m)
   request_search.run(with_server, seed, set_up_customer)
 }
 

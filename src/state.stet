@@ -1,4 +1,5 @@
 // The stored data, and the rules that every change to it follows.
+import server/attachments
 import server/private_rows { Private }
 import server/saved_state { Tx }
 import server/store
@@ -29,6 +30,19 @@ pub ReadingIndexes is store.Indexes<(Text, Int), Private<Reading>> {
   }
 }
 
+pub type FileName = Text
+  where not it.is_blank() and it.size <= 255, "must be 1 to 255 bytes of text"
+
+pub type MediaType = Text where 1 <= it.size <= 255
+
+pub data Certificate {
+  file: attachments.File,
+  name: FileName,
+  media_type: MediaType,
+  attached_by: Text,
+  attached_at: Moment,
+}
+
 pub type State {
   // By id. A row's owner is its customer, or `lab`.
   pub thermometers: store.Table<Text, Private<Thermometer>, store.InMemory, ThermometerIndexes> =
@@ -36,6 +50,8 @@ pub type State {
   // By thermometer and revision, which counts from 1. A row's owner is its thermometer.
   pub readings: store.Table<(Text, Int), Private<Reading>, store.InMemory, ReadingIndexes> =
     store.Table(),
+  // By thermometer and id. A row's owner is its thermometer.
+  pub certificates: store.Table<(Text, Text), Private<Certificate>> = store.Table(),
 }
 
 pub State is store.Tables
@@ -47,14 +63,16 @@ pub fn State.revision(self, id: Str) -> Int { @readings.count_under(id) }
 
 pub State is saved_state.Stored {
   keeps_members = true
+  keeps_files = true
 
   fn rules(before: State, after: State, edit tx: Tx) {
     // A new table won't compile until it's listed here.
-    State { thermometers, readings } = after
+    State { thermometers, readings, certificates } = after
 
     is_staff = roles.is_staff(tx.role)
     only_staff = thermometers.all_changes(before.thermometers, (_, _, _) => is_staff)
       and readings.all_changes(before.readings, (_, _, _) => is_staff)
+      and certificates.all_changes(before.certificates, (_, _, _) => is_staff)
     tx.guard_rule("only staff change the lab's records", only_staff)
 
     history_is_fixed = readings.all_old_rows(before.readings, _ => false)
@@ -68,7 +86,12 @@ pub State is saved_state.Stored {
 
     readings_filed =
       readings.all_changes(before.readings, ((id, _), _, row) => after.is_filed(id, row))
-    tx.guard_rule("a record belongs to the thermometer that it's filed under", readings_filed)
+    certificates_filed =
+      certificates.all_changes(before.certificates, ((id, _), _, row) => after.is_filed(id, row))
+    tx.guard_rule(
+      "a record belongs to the thermometer that it's filed under",
+      readings_filed and certificates_filed,
+    )
 
     none_removed = thermometers.all_changes(before.thermometers, (_, _, row) => row is not none)
     tx.guard_rule("a thermometer is never removed", none_removed)

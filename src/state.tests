@@ -26,10 +26,24 @@ fn add_reading(edit state: State, id: Str, revision: Int, ratio: Ratio = 1.89) {
   state.readings.put((id, revision), reading(id, ratio))
 }
 
+fn add_certificate(edit state: State, id: Str, owner: Str) {
+  certificate = Certificate {
+    file: attachments.fake_file(),
+    name: "scan.pdf",
+    media_type: "application/pdf",
+    attached_by: "ann",
+    attached_at: Moment.epoch(),
+  }
+
+  state.certificates.put((id, "c1"), Private(owner, certificate))
+}
+
 test "only staff change the lab's records" {
   role = each(Role.all)
   expect is_allowed(role, state => add_thermometer(edit state, "t2")) == (role is not :customer)
   expect is_allowed(role, state => add_reading(edit state, "t1", 2)) == (role is not :customer)
+  expect is_allowed(role, state => add_certificate(edit state, "t1", "t1"))
+    == (role is not :customer)
 }
 
 test "a reading is never changed or removed, and nor is its thermometer" {
@@ -45,4 +59,6 @@ test "a new reading takes the next revision" {
 test "a record belongs to the thermometer that it's filed under" {
   expect not is_allowed(:admin, state => add_reading(edit state, "t2", 1))
   expect not is_allowed(:admin, state => state.readings.put(("t1", 2), reading("t2", 1.89)))
+  expect not is_allowed(:admin, state => add_certificate(edit state, "t2", "t2"))
+  expect not is_allowed(:admin, state => add_certificate(edit state, "t1", "t2"))
 }

@@ -1,0 +1,123 @@
+// The routes for a thermometer's scanned calibration certificates.
+import error
+import json { Json }
+import server/attachments
+import server/http { Created, Reply, Request, Response, SignedIn, Staff }
+import server/private_rows { Private }
+import server/rules
+import server/verbs { Verbs }
+import ./access
+import ./paging { Page, Wanted }
+import ./state { Certificate, database, FileName, MediaType }
+
+const max_certificate_bytes = 100 << 20
+
+const upload_options = http.Options { max_body: max_certificate_bytes, stream_body: true }
+
+pub fn add_routes(edit router: http.Router<Text>) {
+  router.with(
+    upload_options,
+    group => group.write_stream("POST /thermometers/:id/certificates", attach),
+  )
+  router.read("GET /thermometers/:id/certificates", list)
+  router.stream("GET /thermometers/:id/certificates/:certificate", download)
+}
+
+data CertificateReply is Json {
+  id: Text,
+  name: Text,
+  media_type: Text,
+  bytes: Int,
+  sha256: Text,
+  attached_by: Text,
+  attached_at: Moment,
+}
+
+fn reply_for(id: Str, certificate: Certificate) -> CertificateReply {
+  Certificate { file, name, media_type, attached_by, attached_at } = certificate
+  CertificateReply {
+    id,
+    name,
+    media_type,
+    bytes: file.blob.size,
+    sha256: file.sha256,
+    attached_by,
+    attached_at,
+  }
+}
+
+data Named is http.Query { name: FileName }
+data Typed is http.Header { content_type: MediaType = "application/octet-stream" }
+
+fn attach(
+  caller: Staff<Text>,
+  edit out: http.Stream,
+  request: Request,
+  id: Str,
+  named: Named,
+  typed: Typed,
+) {
+  attachments.receive(
+    request,
+    rules.staff(caller),
+    database.upload_folder(),
+    max_certificate_bytes,
+    edit out,
+    database,
+    // Each thermometer has a quota of its own.
+    (state, _) => if state.thermometers.has(id) { id } else { fail error.not_found() },
+    (state, tx, file) => {
+      error.check(file.blob.size > 0, "the certificate is empty", code: "empty")
+      certificate = Certificate {
+        file,
+        name: named.name,
+        media_type: typed.content_type,
+        attached_by: tx.user_id,
+        attached_at: tx.now,
+      }
+
+      certificate_id = tx.new_id()
+      state.certificates.insert((id, certificate_id), Private(id, certificate))
+      Created(reply_for(certificate_id, certificate)).respond()
+    },
+  )
+}
+
+fn list(
+  caller: SignedIn<Text>,
+  request: Request,
+  id: Str,
+  wanted: Wanted,
+) -> Page<CertificateReply> {
+  database.read(request, state => {
+    opened = access.open(state, caller, id)
+    rows = state.certificates.all().under(id)
+    page = rows.page(wanted.from, wanted.limit, ((_, certificate_id), stored) => {
+      reply_for(certificate_id, opened.read(stored))
+    })
+
+    Page { items: page.items, next: page.next }
+  })
+}
+
+fn download(
+  caller: SignedIn<Text>,
+  edit out: http.Stream,
+  request: Request,
+  id: Str,
+  certificate: Str,
+) {
+  found = database.read(request, state => {
+    opened = access.open(state, caller, id)
+    opened.read(error.found(state.certificates.get((id, certificate))))
+  })
+
+  attachments.send(
+    request,
+    database.upload_folder(),
+    found.file,
+    found.media_type,
+    found.name,
+    edit out,
+  )
+}
