@@ -21,6 +21,7 @@ pub fn add_routes(edit router: http.Router<Text>) {
   )
   router.read("GET /thermometers/:id/certificates", list)
   router.stream("GET /thermometers/:id/certificates/:certificate", download)
+  router.write("DELETE /thermometers/:id/certificates/:certificate", remove)
 }
 
 data CertificateReply is Json {
@@ -120,4 +121,12 @@ fn download(
     found.name,
     edit out,
   )
+}
+
+fn remove(caller: Staff<Text>, request: Request, id: Str, certificate: Str) -> Response {
+  database.write(request, caller, (state, _) => {
+    if not state.certificates.has((id, certificate)) { fail error.not_found() }
+    state.certificates.remove((id, certificate))
+    http.empty(204)
+  })
 }

@@ -35,9 +35,8 @@ fn snapshot_of(state: State, opened: Opened) -> Snapshot {
   var ratios = Ratios()
   for point in Point.all {
     history = state.readings.all_with_key(it => it.point, (opened.id, point.name))
-    if history.reversed().limit(1).values() is [latest] {
-      ratios[point] = opened.read(latest).ratio
-    }
+    [latest] = history.reversed().limit(1).values() else continue
+    if opened.read(latest).ratio is some(ratio) { ratios[point] = ratio }
   }
 
   Snapshot { thermometer: opened.id, revision: state.revision(opened.id), ratios }

@@ -353,6 +353,58 @@ test "whatever fails, an acknowledged certificate is kept and a retry doesn't at
   })
 }
 
+test "a withdrawn point counts as unmeasured until its next reading" with scenarios {
+  with_server(() => {
+    (staff, ann) = (log_in("admin"), sign_up("ann"))
+    path = zinc_thermometer(staff, ann)
+    conversion = "{path}/temperature?ratio=1.5&subrange=water_zinc"
+    expect ann.client.delete("{path}/points/tin").status() == 403
+    expect staff.delete("{path}/points/lead").status() == 404
+    expect ann.client.get(conversion).status() == 200
+
+    expect staff.delete("{path}/points/tin").int_at("revision") == 4
+    expect is_refused(ann.client.get(conversion), 422, "incomplete")
+    history = ann.client.get("{path}/readings")
+    expect history.json_at("items.1.ratio") == "1.8926"
+      and history.json_at("items.3.ratio") == "null"
+
+    _ = record(staff, path, "tin", "1.8927")
+    expect ann.client.get(conversion).int_at("revision") == 5
+  })
+}
+
+test "a thermometer that's given to another customer takes its records with it" with scenarios {
+  with_server(() => {
+    (staff, ann, bo) = (log_in("admin"), sign_up("ann"), sign_up("bo"))
+    path = zinc_thermometer(staff, ann)
+    file = "/certificates/{attach(staff, path).text_at("id")}"
+    parts = ["", "/readings", "/fits", "/temperature?ratio=1.5", "/certificates", file]
+    for part in parts { expect ann.client.get("{path}{part}").status() == 200 }
+
+    expect bo.client.put(path, details("S-2", bo.id)).status() == 403
+    expect staff.put("/thermometers/none", details("S-2", bo.id)).status() == 404
+    expect staff.put(path, details("S-2", bo.id)).status() == 200
+    for part in parts {
+      expect ann.client.get("{path}{part}").status() == 404
+      expect bo.client.get("{path}{part}").status() == 200
+    }
+
+    expect ann.client.get("/thermometers").int_at("items.size") == 0
+    expect bo.client.get("{path}/fits").text_at("serial") == "S-2"
+  })
+}
+
+test "staff remove a certificate that was attached by mistake" with scenarios {
+  with_server(() => {
+    (staff, ann) = (log_in("admin"), sign_up("ann"))
+    path = register(staff, ann)
+    file = "{path}/certificates/{attach(staff, path).text_at("id")}"
+    expect ann.client.delete(file).status() == 403
+    expect staff.delete(file).status() == 204
+    expect ann.client.get(file).status() == 404 and staff.delete(file).status() == 404
+  })
+}
+
 // The next two tests find each route by themselves. If they can't make a request to one work,
 // send it one here.
 fn set_up_customer(name: Str) -> Customer {
@@ -371,6 +423,8 @@ fn set_up_customer(name: Str) -> Customer {
     staff: [staff],
     staff_only: [
       "POST /thermometers",
+      "PUT /thermometers/:id",
+      "DELETE /thermometers/*",
       "POST /thermometers/:id/readings",
       "POST /thermometers/:id/certificates",
       "/members/*",

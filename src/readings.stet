@@ -1,4 +1,4 @@
-// The routes that record and list a thermometer's fixed-point readings.
+// The routes that record, withdraw and list a thermometer's fixed-point readings.
 import error
 import json { Json }
 import server/http { Created, Reply, Request, Response, SignedIn, Staff }
@@ -13,18 +13,21 @@ import ./state { database, Reading, State }
 pub fn add_routes(edit router: http.Router<Text>) {
   router.write("POST /thermometers/:id/readings", record)
   router.read("GET /thermometers/:id/readings", list)
+  router.write("DELETE /thermometers/:id/points/:point", withdraw)
 }
 
 data NewReading is Json { point: Point, ratio: Ratio }
   where point is not :water or ratio == 1.0, "the ratio at the water point is 1 by definition"
 
-data ReadingReply is Json {
+data ReadingReply {
   revision: Int,
   point: Point,
-  ratio: Ratio,
+  ratio: Ratio?,
   recorded_by: Text,
   recorded_at: Moment,
 }
+
+ReadingReply is Json { writes_null = true }
 
 fn reply_for(revision: Int, reading: Reading) -> ReadingReply {
   Reading { point, ratio, recorded_by, recorded_at } = reading
@@ -37,7 +40,14 @@ fn record(caller: Staff<Text>, request: Request, id: Str, new: NewReading) -> Re
   })
 }
 
-fn append(edit state: State, tx: Tx, id: Str, point: Point, ratio: Ratio) -> ReadingReply {
+// A later reading replaces a wrong ratio. This is for one at a point that wasn't measured at all.
+fn withdraw(caller: Staff<Text>, request: Request, id: Str, point: Point) -> Response {
+  database.write(request, caller, (state, tx) => {
+    http.json_of(200, append(edit state, tx, id, point, none))
+  })
+}
+
+fn append(edit state: State, tx: Tx, id: Str, point: Point, ratio: Ratio?) -> ReadingReply {
   if not state.thermometers.has(id) { fail error.not_found() }
   revision = state.revision(id) + 1
   reading = Reading { point, ratio, recorded_by: tx.user_id, recorded_at: tx.now }

@@ -19,7 +19,8 @@ pub ThermometerIndexes is store.Indexes<Text, Private<Thermometer>> {
   fn add_keys(edit self, _id: Text, stored: Private<Thermometer>) { @owner.add(stored.owner) }
 }
 
-pub data Reading { point: Point, ratio: Ratio, recorded_by: Text, recorded_at: Moment }
+// A reading with no ratio withdraws the earlier ones at its point.
+pub data Reading { point: Point, ratio: Ratio?, recorded_by: Text, recorded_at: Moment }
 
 // By thermometer and the name of a point.
 pub data ReadingIndexes { point: store.Index<(Text, Text)> }

@@ -13,6 +13,7 @@ pub fn add_routes(edit router: http.Router<Text>) {
   router.write("POST /thermometers", register)
   router.read("GET /thermometers", list)
   router.read("GET /thermometers/:id", show)
+  router.write("PUT /thermometers/:id", correct)
 }
 
 // `customer` is a member's id, or none for one of the lab's own thermometers.
@@ -41,6 +42,16 @@ fn register(caller: Staff<Text>, request: Request, details: Details) -> Response
     row = Thermometer { serial: details.serial }
     state.thermometers.insert(id, Private(owner, row))
     Created(reply_for(id, row, owner)).respond()
+  })
+}
+
+fn correct(caller: Staff<Text>, request: Request, id: Str, details: Details) -> Response {
+  database.write(request, caller, (state, tx) => {
+    if not state.thermometers.has(id) { fail error.not_found() }
+    owner = owner_for(details.customer, tx)
+    row = Thermometer { serial: details.serial }
+    state.thermometers.put(id, Private(owner, row))
+    http.json_of(200, reply_for(id, row, owner))
   })
 }
 
