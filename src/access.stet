@@ -3,6 +3,7 @@ import error
 import server/http { SignedIn, Staff }
 import server/members
 import server/private_rows { Private, Reader }
+import server/saved_state { Tx }
 import server/store
 import ./roles { Role }
 import ./state { lab, State, Thermometer }
@@ -52,6 +53,13 @@ pub fn thermometer_ids(
   }
 
   state.thermometers.all_with_key(it => it.owner, caller.id).page(cursor, limit, (id, _) => id)
+}
+
+// Fails unless this change may add records to the thermometer, and returns their owner.
+pub fn to_add_records(state: State, tx: Tx, id: Str) -> Text {
+  if not roles.is_staff(tx.role) { fail error.forbidden() }
+  if not state.thermometers.has(id) { fail error.not_found() }
+  id
 }
 
 // Only an admin appoints and dismisses technicians.

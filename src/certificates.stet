@@ -66,8 +66,9 @@ fn attach(
     edit out,
     database,
     // Each thermometer has a quota of its own.
-    (state, _) => if state.thermometers.has(id) { id } else { fail error.not_found() },
+    (state, tx) => access.to_add_records(state, tx, id),
     (state, tx, file) => {
+      owner = access.to_add_records(state, tx, id)
       error.check(file.blob.size > 0, "the certificate is empty", code: "empty")
       certificate = Certificate {
         file,
@@ -78,7 +79,7 @@ fn attach(
       }
 
       certificate_id = tx.new_id()
-      state.certificates.insert((id, certificate_id), Private(id, certificate))
+      state.certificates.insert((id, certificate_id), Private(owner, certificate))
       Created(reply_for(certificate_id, certificate)).respond()
     },
   )

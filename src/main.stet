@@ -25,6 +25,9 @@ import ./thermometers
 // The only way to look inside a saved row is to pass the check in `access.open`.
 claim never uses private_rows.read_as except [access.open]
 
+// The only way to a cached fit starts by reading the thermometer's latest readings.
+claim never uses cached.Cache.ask except [current.look_up]
+
 fn add_routes(edit router: http.Router<Text>) {
   accounts.add_routes(edit router)
   thermometers.add_routes(edit router)

@@ -1,5 +1,4 @@
 // The routes that record, withdraw and list a thermometer's fixed-point readings.
-import error
 import json { Json }
 import server/http { Created, Reply, Request, Response, SignedIn, Staff }
 import server/private_rows { Private }
@@ -48,10 +47,10 @@ fn withdraw(caller: Staff<Text>, request: Request, id: Str, point: Point) -> Res
 }
 
 fn append(edit state: State, tx: Tx, id: Str, point: Point, ratio: Ratio?) -> ReadingReply {
-  if not state.thermometers.has(id) { fail error.not_found() }
+  owner = access.to_add_records(state, tx, id)
   revision = state.revision(id) + 1
   reading = Reading { point, ratio, recorded_by: tx.user_id, recorded_at: tx.now }
-  state.readings.insert((id, revision), Private(id, reading))
+  state.readings.insert((id, revision), Private(owner, reading))
   reply_for(revision, reading)
 }
 

@@ -74,28 +74,33 @@ pub State is saved_state.Stored {
     only_staff = thermometers.all_changes(before.thermometers, (_, _, _) => is_staff)
       and readings.all_changes(before.readings, (_, _, _) => is_staff)
       and certificates.all_changes(before.certificates, (_, _, _) => is_staff)
-    tx.guard_rule("only staff change the lab's records", only_staff)
+    kept_only_staff = tx.keeps_rule("only staff change the lab's records", only_staff)
+    proved require kept_only_staff
 
     history_is_fixed = readings.all_old_rows(before.readings, _ => false)
-    tx.guard_rule("a reading is never changed or removed", history_is_fixed)
+    kept_history_is_fixed = tx.keeps_rule("a reading is never changed or removed", history_is_fixed)
+    proved require kept_history_is_fixed
 
     in_sequence = readings.all_changes(before.readings, ((id, revision), _, _) => {
       before.revision(id) < revision <= after.revision(id)
     })
 
-    tx.guard_rule("a new reading takes the next revision", in_sequence)
+    kept_in_sequence = tx.keeps_rule("a new reading takes the next revision", in_sequence)
+    proved require kept_in_sequence
 
     readings_filed =
       readings.all_changes(before.readings, ((id, _), _, row) => after.is_filed(id, row))
     certificates_filed =
       certificates.all_changes(before.certificates, ((id, _), _, row) => after.is_filed(id, row))
-    tx.guard_rule(
+    kept_filed = tx.keeps_rule(
       "a record belongs to the thermometer that it's filed under",
       readings_filed and certificates_filed,
     )
+    proved require kept_filed
 
     none_removed = thermometers.all_changes(before.thermometers, (_, _, row) => row is not none)
-    tx.guard_rule("a thermometer is never removed", none_removed)
+    kept_none_removed = tx.keeps_rule("a thermometer is never removed", none_removed)
+    proved require kept_none_removed
   }
 }
 
