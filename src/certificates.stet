@@ -12,7 +12,11 @@ import ./state { Certificate, database, FileName, MediaType }
 
 const max_certificate_bytes = 100 << 20
 
-const upload_options = http.Options { max_body: max_certificate_bytes, stream_body: true }
+const upload_options = http.Options {
+  max_body: max_certificate_bytes,
+  stream_body: true,
+  time_limit: 30m,
+}
 
 pub fn add_routes(edit router: http.Router<Text>) {
   router.with(

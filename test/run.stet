@@ -1,0 +1,91 @@
+// Runs the built server on real sockets and files: a thermometer that's measured at every point,
+// the largest certificate, and a kill.
+import exec
+import json { Json }
+import settings
+import unix
+import web
+
+data Login is Json { name: Text, password: Text }
+data Session is Json { token: Text }
+data Saved is Json { id: Text }
+data Reading is Json { point: Text, ratio: F64 }
+data Temperature is Json { revision: Int, kelvin: F64 }
+
+const largest_certificate = 100 << 20
+const admin = Login { name: "admin", password: "a long password" }
+
+// Each point's name, a thermometer's ratio there, and its temperature.
+const points: List<(Text, F64, F64)> = [
+  ("hydrogen", 0.00139983, 13.8033),
+  ("hydrogen_17k", 0.00250598, 17.035),
+  ("hydrogen_20k", 0.00444447, 20.27),
+  ("neon", 0.00865797, 24.5561),
+  ("oxygen", 0.09190878, 54.3584),
+  ("argon", 0.21602442, 83.8058),
+  ("mercury", 0.84417484, 234.3156),
+  ("water", 1.0, 273.16),
+  ("gallium", 1.11811408, 302.9146),
+  ("indium", 1.60967379, 429.7485),
+  ("tin", 1.89261019, 505.078),
+  ("zinc", 2.56858783, 692.677),
+  ("aluminum", 3.37550964, 933.473),
+  ("silver", 4.28573038, 1234.93),
+]
+
+// Starts the server, and waits until it says that it's ready.
+fn start() -> exec.Child {
+  program = settings.program("PROGRAM") else panic("PROGRAM isn't set")
+  options = exec.Start {
+    output: :pipe,
+    error: :inherit,
+    env: [
+      exec.Variable { name: "ADMIN_NAME", value: admin.name },
+      exec.Variable { name: "ADMIN_PASSWORD", value: admin.password },
+    ],
+    overrides: exec.any_environment(),
+  }
+
+  :started(server) = exec.start(program, options) else panic("the server didn't start")
+  if Exec.stream(server, :output)?.next() is none { panic("the server didn't start") }
+  server
+}
+
+fn main() {
+  url = settings.url("URL") else panic("URL isn't set")
+  var api = web.Client { site: web.site(url), timeout: 2m }, server = start()
+  api.auth =
+    web.bearer_from_secret(copy api.post_json<Session>("/login", json.encode(admin)).token, url)
+
+  id = api.post_json<Saved>("/thermometers", `{"serial":"S-1"}`).id
+  for (point, ratio, _) in points {
+    _ = api.post("/thermometers/{id}/readings", :json(json.encode(Reading { point, ratio })))
+  }
+
+  scan = List.filled_by(largest_certificate, i => u8(i % 251))
+  attached =
+    api.post("/thermometers/{id}/certificates?name=scan.pdf", :bytes("application/pdf", scan))
+  certificate = json.decode<Saved>(attached.body).id
+
+  _ = exec.stop(server, :kill, 0s)
+  server = start()
+
+  for (point, ratio, kelvin) in points {
+    found = api.get_json<Temperature>("/thermometers/{id}/temperature?ratio={ratio.to_fixed(8)}")
+    if found != Temperature { revision: points.size, kelvin } {
+      panic("{point} gave {found.kelvin}")
+    }
+  }
+
+  download = api.request("/thermometers/{id}/certificates/{certificate}", web.Request {
+    max_body: largest_certificate,
+  })
+
+  if download.body != scan { panic("the certificate has changed") }
+
+  // On Windows, :term is a kill.
+  stopped = exec.stop(server, :term, 10s)
+  if stopped is not :exited(0) and Process.system() is not :windows {
+    panic("the server didn't stop cleanly")
+  }
+}
