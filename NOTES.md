@@ -25,3 +25,18 @@
 5. Once a reading is recorded, I never get a coefficient or a temperature from an earlier fit.
 6. A recorded reading is never changed or lost.
 7. Only staff change the lab's records, and no customer sees another's thermometer.
+
+## Other rules
+- A subrange is `inconsistent`, and converts nothing, if its ratios don't rise with temperature, if
+  its curve turns back between its ends (judged at 500 steps), or if it misses one of its points.
+  The readings are still recorded. A wrong ratio that gives a possible curve isn't noticed.
+- A ratio is any finite number above 0. A ratio just past an end point's is refused, even if its
+  temperature would round to that point's.
+- Temperatures are rounded to five decimals. Coefficients aren't rounded.
+- Withdrawing a point makes a new revision, even if the point had no reading.
+- A thermometer is never removed, and two may share a serial, which has up to 200 bytes.
+- A thermometer with no customer is the lab's own. One that's given to another customer takes all of
+  its readings and certificates along, and the old customer loses sight of them at once.
+- A certificate may be any file that isn't empty, and its name has up to 255 bytes. A thermometer's
+  certificates may total 1 GiB, and an upload may take 30 minutes.
+- An admin comes only from the settings `ADMIN_NAME` and `ADMIN_PASSWORD`.

@@ -1,3 +1,101 @@
 # Platinum Thermometer Deviation Service
 
-An HTTP service for a calibration lab's resistance thermometers. SPEC.md says what it's for.
+An HTTP service for a calibration lab. It stores each platinum resistance thermometer's fixed-point
+readings and scanned certificates, fits its ITS-90 deviation function for every subrange whose points
+have all been measured, and converts resistance ratios to temperatures within those subranges.
+
+## Running it
+
+    stet build
+    ADMIN_NAME=admin ADMIN_PASSWORD='a long password' tmp/main
+
+It listens on `HOST` and `PORT` (127.0.0.1:8080), and keeps its data in the folder `DATA` (data/).
+In another shell:
+
+    field() { sed "s/.*\"$1\":\"\([^\"]*\)\".*/\1/"; }
+    token=$(curl -s 127.0.0.1:8080/login --json '{"name":"admin","password":"a long password"}' | field token)
+    lab() { route=$1; shift; curl -s -H "Authorization: Bearer $token" "127.0.0.1:8080$route" "$@"; echo; }
+
+    id=$(lab /thermometers --json '{"serial":"S-1042"}' | field id)
+    lab /thermometers/$id/readings --json '{"point":"water","ratio":1}'
+    lab /thermometers/$id/readings --json '{"point":"tin","ratio":1.8926}'
+    lab /thermometers/$id/readings --json '{"point":"zinc","ratio":2.5686}'
+    lab /thermometers/$id/fits
+    lab "/thermometers/$id/temperature?ratio=1.5"
+    lab "/thermometers/$id/certificates?name=scan.pdf" -H 'Content-Type: application/pdf' --data-binary @scan.pdf
+
+The conversion's reply is:
+
+    {"serial":"S-1042","revision":3,"subrange":"water_zinc","kelvin":401.02002,"celsius":127.87002}
+
+## Routes
+
+Anyone may join, as a customer. Staff are the admin and the technicians whom an admin appoints. They
+see every thermometer, and a customer sees those that staff have assigned to their id.
+
+| Route | Who | What it does |
+|-|-|-|
+| `POST /join`, `POST /login` | anyone | Takes `name` and `password`, and gives `id` and `token` |
+| `POST /logout` | signed in | Ends the session |
+| `PUT /password` | signed in | Takes `old_password` and `new_password`, and gives a new `token` |
+| `PUT /members/:id/role` | admin | Takes `role`: `technician` or `customer` |
+| `GET /healthz` | anyone | Says whether the server is ready |
+| `GET /thermometers` | signed in | Lists those that the caller may see |
+| `POST /thermometers` | staff | Registers one, from `serial` and an optional `customer` id |
+
+The rest are under `/thermometers/:id`.
+
+| Route | Who | What it does |
+|-|-|-|
+| `GET` | staff, its customer | Shows its serial and customer |
+| `PUT` | staff | Replaces both |
+| `POST /readings` | staff | Records a `point` and its `ratio`. The latest at each point counts |
+| `DELETE /points/:point` | staff | Withdraws a point, by recording a reading with no ratio |
+| `GET /readings` | staff, its customer | Lists every reading, oldest first |
+| `GET /fits` | staff, its customer | Shows each subrange's coefficients, or why it has none |
+| `GET /temperature?ratio=` | staff, its customer | Converts a ratio. Add `&subrange=` to choose one |
+| `POST /certificates?name=` | staff | Attaches the body, of up to 100 MiB |
+| `GET /certificates` | staff, its customer | Lists them |
+| `GET /certificates/:certificate` | staff, its customer | Downloads one |
+| `DELETE /certificates/:certificate` | staff | Removes one |
+
+A list has `items` and `next`, and takes `limit` and `from` (the last page's `next`). Fits and
+conversions give the `revision` that they rest on, which is the number of the latest reading.
+
+A conversion that names no subrange uses the first fitted one below that covers the ratio. A refusal
+is a 422, whose `error` is `incomplete`, `inconsistent`, `out_of_range` or `no_subrange`.
+
+| Subrange | Kelvin | Points, besides `water` | Deviation W − Wr |
+|-|-|-|-|
+| `water_gallium` | 273.16 to 302.9146 | `gallium` | a(W−1) |
+| `mercury_gallium` | 234.3156 to 302.9146 | `mercury` `gallium` | a(W−1) + b(W−1)² |
+| `water_indium` | 273.16 to 429.7485 | `indium` | a(W−1) |
+| `argon_water` | 83.8058 to 273.16 | `argon` `mercury` | a(W−1) + b(W−1) ln W |
+| `oxygen_water` | 54.3584 to 273.16 | those and `oxygen` | a(W−1) + b(W−1)² + c1 (ln W)² |
+| `water_tin` | 273.16 to 505.078 | `indium` `tin` | a(W−1) + b(W−1)² |
+| `neon_water` | 24.5561 to 273.16 | `hydrogen` `neon` `oxygen` `argon` `mercury` | a(W−1) + b(W−1)² + Σ ci (ln W)^i, to i = 3 |
+| `hydrogen_water` | 13.8033 to 273.16 | those, `hydrogen_17k` and `hydrogen_20k` | a(W−1) + b(W−1)² + Σ ci (ln W)^(i+2), to i = 5 |
+| `water_zinc` | 273.16 to 692.677 | `tin` `zinc` | a(W−1) + b(W−1)² |
+| `water_aluminum` | 273.16 to 933.473 | those and `aluminum` | a(W−1) + b(W−1)² + c(W−1)³ |
+| `water_silver` | 273.16 to 1234.93 | those and `silver` | that, and above aluminum d(W−W(Al))² |
+
+## What's proved, and what isn't
+
+Proved:
+- A conversion succeeds only if its subrange has a ratio at every required point. Its result lies
+  between that subrange's lowest and highest points, and its ratio between the two measured there.
+- A ratio at any other point makes no difference to a subrange's fit.
+- No route changes or removes a reading, and only staff change thermometers, readings or certificates.
+- A saved thermometer, reading or certificate is opened only for staff or for its customer. This
+  trusts the server library's sign-in and store.
+
+Checked at run time:
+- A fit is kept only if it gives back each of its points' temperatures within 0.005 mK.
+- A fit from the cache is used only if it was made from the revision and ratios that were just read.
+
+Only tested:
+- The scale's constants, and each subrange's points and terms. NOTES.md has a caution about them.
+- That good readings are fitted and converted, with the right coefficients and the right temperatures
+  between the points, and that the replies carry those numbers.
+- Finding the latest reading at each point, also while several technicians record at once.
+- That readings and certificates survive crashes, power loss and disk faults.
