@@ -92,7 +92,6 @@ fn fit_to(subrange: Subrange, own: [Ratio?]) -> Outcome {
 
   var measured = List<Measured>(), missing = List<Point>()
   for i, point in required_points(subrange) {
-    invariant missing.is_empty() == own[..i].all(ratio => ratio is not none)
     invariant if missing.is_empty() {
       measured.size == i and every j, each in measured {
         each.point == required_points(subrange)[j] and own[j] == each.ratio
