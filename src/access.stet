@@ -19,9 +19,13 @@ pub check Opened {
 // Looks inside one of this thermometer's records.
 pub fn Opened.read<T: Copy>(self, stored: Private<T>) -> T {
   claim stored.owner == @reader.owner
+  claim identical(some(result), @inside(stored))
 
   stored.read(@reader) else panic("a record belongs to the thermometer that it's filed under")
 }
+
+// What `read` finds, for claims. It's none if the record is another thermometer's.
+pub spec fn Opened.inside<T: Copy>(self, stored: Private<T>) -> T? { stored.read(@reader) }
 
 fn may_see(caller: SignedIn<Text>, owner: Str) -> Bool {
   roles.is_staff(caller.role) or (owner != lab and owner == caller.id)

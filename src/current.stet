@@ -8,8 +8,8 @@ import server/http { Request, SignedIn }
 import ./access { Opened }
 import ./calibration { Calibration, Snapshot }
 import ./fitting { Ratios }
-import ./its90 { Point }
-import ./state { database, State }
+import ./its90 { Point, Ratio }
+import ./state { database, Reading, State }
 
 pub data Fitter {}
 
@@ -23,6 +23,13 @@ pub data Current { serial: Text, calibration: Calibration }
 
 // Fails with 404 unless the caller may see this thermometer.
 pub fn look_up(caller: SignedIn<Text>, request: Request, id: Str) -> Current {
+  // The fits are those of the readings that this very request found.
+  claim if succeeds {
+    any snapshot_of(_, opened) returned snapshot {
+      opened.id == id and result.calibration.snapshot == snapshot
+    }
+  }
+
   (serial, snapshot) = database.read(request, state => {
     opened = access.open(state, caller, id)
     (copy opened.thermometer.serial, snapshot_of(state, opened))
@@ -31,15 +38,67 @@ pub fn look_up(caller: SignedIn<Text>, request: Request, id: Str) -> Current {
   Current { serial, calibration: fits_for(snapshot) }
 }
 
+// The thermometer's reading with this revision, if it has one and it was taken at this point.
+spec fn reading_at(state: State, opened: Opened, point: Point, revision: Int) -> Reading? {
+  reading = try opened.inside(try state.readings.row((opened.id, revision)))
+  if reading.point == point { reading } else { none }
+}
+
+// Whether `ratio` is what the thermometer's latest reading at this point says. That's none if it
+// withdrew the point, or if there's no such reading. This looks at the rows, and not at the index.
+spec fn is_latest(state: State, opened: Opened, point: Point, ratio: Ratio?) -> Bool {
+  never_measured = every revision: Int { reading_at(state, opened, point, revision) is none }
+  if never_measured { return ratio is none }
+
+  any revision: Int {
+    reading_at(state, opened, point, revision) is some(reading)
+      and identical(ratio, reading.ratio)
+      and every later: Int {
+        later <= revision or reading_at(state, opened, point, later) is none
+      }
+  }
+}
+
 fn snapshot_of(state: State, opened: Opened) -> Snapshot {
+  claim every point: Point { is_latest(state, opened, point, result.ratios.get(point)) }
+  claim result.thermometer == opened.id
+  claim result.revision == state.readings.count_in(:under(opened.id))
+
   var ratios = Ratios()
-  for point in Point.all {
-    history = state.readings.all_with_key(it => it.point, (opened.id, point.name))
-    [latest] = history.reversed().limit(1).values() else continue
-    if opened.read(latest).ratio is some(ratio) { ratios[point] = ratio }
+  for i, point in Point.all {
+    invariant every each: Point {
+      if Int(each) < i {
+        is_latest(state, opened, each, ratios.get(each))
+      } else {
+        not ratios.has(each)
+      }
+    }
+
+    if latest_ratio(state, opened, point) is some(ratio) { ratios[point] = ratio }
   }
 
   Snapshot { thermometer: opened.id, revision: state.revision(opened.id), ratios }
+}
+
+fn latest_ratio(state: State, opened: Opened, point: Point) -> Ratio? {
+  claim is_latest(state, opened, point, result)
+
+  history = state.readings.all_with_key(it => it.point, (opened.id, point.name))
+  spec rows = history.plan.rows
+  prove every revision: Int {
+    reading_at(state, opened, point, revision) is none or rows.has((opened.id, revision))
+  }
+
+  [(key, latest)] = history.reversed().limit(1).to_list() else return none
+  reading = opened.read(latest)
+  prove key.0 == opened.id
+  prove reading.point == point
+  prove identical(reading_at(state, opened, point, key.1), some(reading))
+  prove every revision: Int {
+    if rows.has((opened.id, revision)) { revision <= key.1 }
+  }
+
+  reading.ratio
 }
 
 fn fits_for(snapshot: Snapshot) -> Calibration {

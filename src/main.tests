@@ -245,6 +245,90 @@ test "technicians who record at the same time never see a fit from before their 
   })
 }
 
+// With few points and ratios, a history often goes back to an earlier one, whose fit was cached.
+type Which = first | second
+type Varied = mercury | gallium
+type Nudge = Int where 0 <= it <= 2
+type Step = measure(Which, Varied, Nudge) | withdraw(Which, Varied) | restart
+type Steps = List<Step> where it.size <= 20
+
+// What a thermometer's history comes to. Its first reading is at the water point.
+data Latest { path: Text, revision: Int = 1, ratios: Map<Varied, Text> = Map() }
+
+fn expect_latest(client: TestClient, latest: Latest) {
+  fits = client.get("{latest.path}/fits")
+  expect fits.int_at("revision") == latest.revision
+
+  conversion = "{latest.path}/temperature?subrange=mercury_gallium&ratio="
+  missing = Varied.all.filter(point => not latest.ratios.has(point)).map(point => point.name)
+  if not missing.is_empty() {
+    expect fits.json_at("subranges.mercury_gallium.missing") == json.encode(missing)
+    expect is_refused(client.get("{conversion}1"), 422, "incomplete")
+    return
+  }
+
+  (mercury, gallium) = (latest.ratios[:mercury], latest.ratios[:gallium])
+  expect fits.json_at("subranges.mercury_gallium.points.0.ratio") == mercury
+  expect fits.json_at("subranges.mercury_gallium.points.2.ratio") == gallium
+  expect client.get("{conversion}{mercury}").json_at("kelvin") == "234.31560"
+  expect client.get("{conversion}{gallium}").json_at("kelvin") == "302.91460"
+}
+
+test "after any history, fits and conversions rest on the latest readings" (steps: Steps)
+    with scenarios {
+  set_time_limit(2m)
+  with_server(() => {
+    (staff, ann) = (log_in("admin"), sign_up("ann"))
+    var model = Which.all.map(_ => Latest { path: register(staff, ann) })
+    for latest in model { _ = record(staff, latest.path, "water", "1") }
+
+    // Starting with a fit makes it likely that there's one to go stale.
+    start_fitted: List<Step> = [:measure(:first, :mercury, 0), :measure(:first, :gallium, 0)]
+    for step in start_fitted + steps {
+      match step {
+        :measure(which, point, nudge) => {
+          edit latest = model[Int(which)]
+          ratio = if point is :mercury { "0.8441{nudge + 6}" } else { "1.1181{nudge + 1}" }
+          expect record(staff, latest.path, point.name, ratio).status() == 201
+          latest.ratios[point] = ratio
+          latest.revision += 1
+        }
+        :withdraw(which, point) => {
+          edit latest = model[Int(which)]
+          expect staff.delete("{latest.path}/points/{point.name}").status() == 200
+          _ = latest.ratios.swap_remove(point)
+          latest.revision += 1
+        }
+        :restart => {
+          power_loss()
+          start([])
+        }
+      }
+
+      for latest in model { expect_latest(ann.client, latest) }
+    }
+  })
+}
+
+test "a long history buries no point, and is listed in full" with scenarios {
+  with_server(() => {
+    staff = log_in("admin")
+    path = register(staff, sign_up("ann"))
+    _ = record(staff, path, "water", "1")
+    _ = record(staff, path, "mercury", "0.84417")
+    for revision in 3..=300 { _ = record(staff, path, "gallium", "1.118{revision}1") }
+
+    ratios = Map.of_pairs([(Varied.mercury, Text("0.84417")), (Varied.gallium, Text("1.1183001"))])
+    expect_latest(staff, Latest { path, revision: 300, ratios })
+
+    first = staff.get("{path}/readings?limit=200")
+    rest = staff.get("{path}/readings?limit=200&from={first.text_at("next")}")
+    for i in 0..200 { expect first.int_at("items.{i}.revision") == i + 1 }
+    for i in 0..100 { expect rest.int_at("items.{i}.revision") == i + 201 }
+    expect rest.int_at("items.size") == 100 and rest.json_at("next") == "null"
+  })
+}
+
 // Registers a thermometer with a fit from water to zinc, and returns its path.
 fn zinc_thermometer(staff: TestClient, customer: Person) -> Text {
   path = register(staff, customer)
