@@ -20,12 +20,32 @@ pub type Calibration { pub readonly snapshot: Snapshot, outcomes: List<Outcome> 
 
 pub Calibration is Json
 
+// These aren't claims on the type, because those are tested on all that's read from the cache, and
+// so would fit every subrange again at each look.
 pub fn Calibration.new(take snapshot: Snapshot) -> Calibration {
+  claim identical(result.snapshot, old snapshot)
+  claim every subrange: Subrange {
+    identical(result.outcome(subrange), fitting.fit(subrange, result.snapshot.ratios))
+  }
+
   outcomes = Subrange.all.map(subrange => fitting.fit(subrange, snapshot.ratios))
   Calibration { snapshot, outcomes }
 }
 
 pub fn Calibration.outcome(self, subrange: Subrange) -> Outcome { @outcomes[Int(subrange)] }
+
+// A reading at any other point makes no difference to a subrange, and nor does another's refusal.
+pub proof fn subranges_are_independent(subrange: Subrange, these: Snapshot, those: Snapshot) {
+  require every point in required_points(subrange) {
+    identical(these.ratios.get(point), those.ratios.get(point))
+  }
+
+  claim if Calibration(these) returns this and Calibration(those) returns that {
+    identical(this.outcome(subrange), that.outcome(subrange))
+  }
+
+  fitting.other_points_are_ignored(subrange, these.ratios, those.ratios)
+}
 
 pub data Conversion { subrange: Subrange, kelvin: Kelvin }
 

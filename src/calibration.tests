@@ -71,3 +71,33 @@ test "a named subrange that has no fit says why, and no other stands in for it" 
   expect calibrated(ratios).convert(1.5, :water_aluminum) fails :inconsistent
   expect calibrated(Ratios()).convert(1.0, none) fails :no_subrange
 }
+
+test "a point that's missing or absurd affects only the subranges that require it" {
+  point = each(Point.all)
+  var ratios = model.all_ratios()
+  whole = calibrated(ratios)
+  match each(none, some(Ratio(1e-9)), some(Ratio(1e9))) {
+    some(ratio) => ratios[point] = ratio
+    none => _ = ratios.swap_remove(point)
+  }
+
+  spoiled = calibrated(ratios)
+  for subrange in Subrange.all.filter(subrange => not required_points(subrange).has(point)) {
+    expect whole.outcome(subrange) is :fitted(_)
+    expect spoiled.outcome(subrange) == whole.outcome(subrange)
+  }
+}
+
+// The cache keeps a calibration as JSON, and no proof sees through it.
+test "a calibration comes back from the cache as it went in" (changes: List<(Point, Ratio?)>) {
+  var ratios = model.all_ratios()
+  for (point, change) in changes {
+    match change {
+      some(ratio) => ratios[point] = ratio
+      none => _ = ratios.swap_remove(point)
+    }
+  }
+
+  calibration = calibrated(ratios)
+  expect json.decode<Calibration>(json.encode(calibration)) == calibration
+}

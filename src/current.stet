@@ -16,7 +16,11 @@ pub data Fitter {}
 pub Fitter is cached.Source {
   name = "fits"
   ttl = 24h
-  fn answer(self, snapshot: Snapshot) -> Calibration { Calibration(snapshot) }
+  fn answer(self, snapshot: Snapshot) -> Calibration {
+    claim succeeds and identical(result, Calibration(snapshot))
+
+    Calibration(snapshot)
+  }
 }
 
 pub data Current { serial: Text, calibration: Calibration }

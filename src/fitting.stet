@@ -57,6 +57,12 @@ pub Outcome is Json
 
 pub fn fit(subrange: Subrange, ratios: Ratios) -> Outcome {
   claim (result is :incomplete(_)) == required_points(subrange).any(point => not ratios.has(point))
+  claim if result is :incomplete(missing) {
+    every point: Point {
+      missing.has(point) == (required_points(subrange).has(point) and not ratios.has(point))
+    }
+  }
+
   claim if result is :fitted(made) {
     made.subrange == subrange
       and every each in made.measured { ratios.get(each.point) == each.ratio }
