@@ -55,6 +55,18 @@ pub type Refusal =
   | out_of_range
   | no_subrange  // None was named, and no fitted one covers the ratio.
 
+// The temperature that this subrange's fit gives the ratio, or none unless the subrange covers it.
+// To cover it, the subrange has to be fitted, with both the ratio and that temperature between its
+// ends.
+pub spec fn Calibration.covered(self, subrange: Subrange, ratio: Ratio) -> Kelvin? {
+  :fitted(fit) = @outcome(subrange) else return none
+  low = try @snapshot.ratios.get(subrange.lowest)
+  high = try @snapshot.ratios.get(subrange.highest)
+  kelvin = try fit.curve_at(ratio)
+  is_between = low <= ratio <= high and subrange.lowest.kelvin <= kelvin <= subrange.highest.kelvin
+  if is_between { kelvin } else { none }
+}
+
 // Converts by the subrange that's wanted, or else by the narrowest fitted one that covers the
 // ratio.
 pub fn Calibration.convert(self, ratio: Ratio, wanted: Subrange?) -> Conversion {
@@ -71,15 +83,65 @@ pub fn Calibration.convert(self, ratio: Ratio, wanted: Subrange?) -> Conversion 
       and low <= ratio <= high
   }
 
+  // The temperature is the fit's own.
+  claim if succeeds { @covered(result.subrange, ratio) == result.kelvin }
+
+  // A ratio that's covered is accepted, and a refusal gives the true reason.
+  claim if wanted is some(subrange) {
+    match @outcome(subrange) {
+      :fitted(_) => if @covered(subrange, ratio) is none { fails :out_of_range } else { succeeds }
+      :incomplete(missing) => fails Refusal.incomplete(missing)
+      :inconsistent => fails :inconsistent
+    }
+  }
+
+  claim if wanted is none {
+    if every each: Subrange { @covered(each, ratio) is none } {
+      fails :no_subrange
+    } else {
+      succeeds
+    }
+  }
+
+  // With none wanted, it's the first that covers the ratio.
+  claim if wanted is none and succeeds {
+    every each: Subrange {
+      Int(each) >= Int(result.subrange) or @covered(each, ratio) is none
+    }
+  }
+
   if wanted is some(subrange) { return @convert_by(subrange, ratio) }
-  for subrange in Subrange.all {
+  for i, subrange in Subrange.all {
+    invariant every each: Subrange { Int(each) >= i or @covered(each, ratio) is none }
+
     return @convert_by(subrange, ratio) catch _ { continue }
   }
 
   fail Refusal.no_subrange
 }
 
+// The ratio that was measured at one of a fitted subrange's points is never refused, and converts
+// to that point's temperature. The exception is a point that's below the subrange, as hydrogen is
+// for neon's.
+pub proof fn points_convert_back(
+  calibration: Calibration,
+  subrange: Subrange,
+  point: Point,
+  ratio: Ratio,
+) {
+  require calibration.outcome(subrange) is :fitted(_)
+  require required_points(subrange).has(point), point.kelvin >= subrange.lowest.kelvin
+  require identical(calibration.snapshot.ratios.get(point), some(ratio))
+
+  claim calibration.convert(ratio, subrange).kelvin == point.kelvin
+}
+
 fn Calibration.convert_by(self, subrange: Subrange, ratio: Ratio) -> Conversion {
+  claim succeeds == (@covered(subrange, ratio) is not none)
+  claim if succeeds {
+    result.subrange == subrange and @covered(subrange, ratio) == result.kelvin
+  }
+
   match @outcomes[Int(subrange)] {
     :fitted(fit) => Conversion {
       subrange,

@@ -21,6 +21,8 @@ pub type Fit {
 }
   // It has exactly the points that its subrange requires.
   claim @measured.map(each => each.point) == required_points(@subrange)
+  // Their ratios rise with temperature.
+  claim every i in 1..@measured.size { @measured[i - 1].ratio < @measured[i].ratio }
   // It gives back the temperature of each one.
   claim every each in @measured { temperature(@coefficients, each.ratio) == each.point.kelvin }
 
@@ -36,6 +38,9 @@ fn corrected(coefficients: [Coefficient], ratio: F64) -> F64 {
 fn temperature(coefficients: [Coefficient], ratio: F64) -> Kelvin? {
   its90.temperature_at(corrected(coefficients, ratio))
 }
+
+// The temperature on the fitted curve, for claims. Unlike `convert`, it goes on past the points.
+pub spec fn Fit.curve_at(self, ratio: F64) -> Kelvin? { temperature(@coefficients, ratio) }
 
 // Returns none if the ratio or its temperature is outside the subrange.
 pub fn Fit.convert(self, ratio: Ratio) -> Kelvin? {
@@ -121,6 +126,10 @@ fn fit_to(subrange: Subrange, own: [Ratio?]) -> Outcome {
 
 // Returns the coefficients that go through every point, unless the curve would be impossible.
 fn solve(subrange: Subrange, measured: [Measured]) -> List<Coefficient>? {
+  claim if result is not none {
+    every i in 1..measured.size { measured[i - 1].ratio < measured[i].ratio }
+  }
+
   if not is_rising(measured.map(each => F64(each.ratio))) { return none }
 
   terms = subranges.terms(subrange, measured)
@@ -147,6 +156,8 @@ fn samples(low: F64, high: F64) -> List<F64> {
 }
 
 fn is_rising(values: [F64]) -> Bool {
+  claim result == every i in 1..values.size { values[i - 1] < values[i] }
+
   for i in 1..values.size {
     if not (values[i - 1] < values[i]) { return false }
   }
