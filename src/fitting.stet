@@ -39,6 +39,19 @@ fn temperature(coefficients: [Coefficient], ratio: F64) -> Kelvin? {
   its90.temperature_at(corrected(coefficients, ratio))
 }
 
+// Giving back a point's rounded temperature is enough to be within the tolerance that's stated.
+pub proof fn points_are_within_tolerance(made: Fit, each: Measured) {
+  require made.measured.has(each)
+
+  claim its90.is_within(
+    corrected(made.coefficients, each.ratio),
+    each.point.kelvin,
+    tolerance_kelvin,
+  )
+
+  its90.rounding_is_within(corrected(made.coefficients, each.ratio), each.point)
+}
+
 // The temperature on the fitted curve, for claims. Unlike `convert`, it goes on past the points.
 pub spec fn Fit.curve_at(self, ratio: F64) -> Kelvin? { temperature(@coefficients, ratio) }
 

@@ -55,3 +55,45 @@ test "no ratio makes a fit panic" (subrange: Subrange, changes: List<(Point, Rat
   for (point, ratio) in changes { ratios[point] = ratio }
   expect fit(subrange, ratios) is not :incomplete(_)
 }
+
+// How many kelvin the curve W - a(W - 1) misses a point by. It doesn't use the code's inverse.
+fn miss_kelvin(a: F64, measured: Measured) -> F64 {
+  Measured { point, ratio } = measured
+  ideal = its90.reference_ratio(point.kelvin)
+  per_kelvin = (its90.reference_ratio(point.kelvin + 0.001) - ideal) * 1000.0
+  (ratio - a * (ratio - 1.0) - ideal).abs() / per_kelvin
+}
+
+// With a huge ratio the curve still rises, but rounding makes it miss its point by more and more.
+test "a fit is kept if it's within the stated tolerance of its points, and otherwise turned down" {
+  var worst_kept = 0.0, best_refused = F64.infinity()
+  for subrange in [Subrange.water_gallium, :water_indium] {
+    for doublings in 20..=36 {
+      water = Measured { point: :water, ratio: 1.0 }
+      top = Measured { point: subrange.highest, ratio: 1.5 * F64(1 << doublings) }
+      coefficients = solve(subrange, [water, top]) else panic("the curve rises")
+      miss = miss_kelvin(coefficients[0].value, top)
+      match fit(subrange, Map.of([water, top], each => (each.point, each.ratio))) {
+        :fitted(_) => worst_kept = max(worst_kept, miss)
+        :inconsistent => best_refused = min(best_refused, miss)
+        :incomplete(_) => panic("both points were measured")
+      }
+    }
+  }
+
+  expect worst_kept <= tolerance_kelvin < best_refused
+
+  // These cases come close to it on both sides.
+  expect tolerance_kelvin / 2.0 < worst_kept and best_refused < tolerance_kelvin * 2.0
+}
+
+test "a fit that's read from the cache is held to the stated tolerance too" {
+  (tolerances, sign) = (each(0.99, 1.01), each(1.0, -1.0))
+  made = fitted(:water_gallium, model.all_ratios())
+  (a, gallium) = (made.coefficients[0].value, made.measured[1])
+  kelvin_per_unit = miss_kelvin(a + 1.0, gallium)
+  nudged = a + sign * tolerances * tolerance_kelvin / kelvin_per_unit
+  text = json.encode(made).replace(json.encode(a), json.encode(nudged))
+  expect text != json.encode(made)
+  expect (json.try_decode<Fit>(text) is not none) == (tolerances < 1.0)
+}

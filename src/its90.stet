@@ -62,12 +62,23 @@ pub fn reference_ratio(kelvin: Kelvin) -> F64 { reference(F64(kelvin.units) / un
 // The lowest reference ratio whose temperature rounds to `Kelvin.units(units)`.
 fn lowest_ratio_at(units: Int) -> F64 { reference((F64(units) - 0.5) / units_per_kelvin) }
 
+// Whether the ideal thermometer has this ratio somewhere within `tolerance` kelvin of `kelvin`.
+pub spec fn is_within(ratio: F64, kelvin: Kelvin, tolerance: F64) -> Bool {
+  (middle, margin) = (F64(kelvin.units), tolerance * units_per_kelvin)
+  reference((middle - margin) / units_per_kelvin) <= ratio
+    and not (reference((middle + margin) / units_per_kelvin) <= ratio)
+}
+
 // The temperature at which the ideal thermometer has this ratio, to the nearest 0.01 mK. Returns
 // none if that's off the scale.
 //
 // This searches the reference function, because the scale's own inverse functions may be out by
 // 0.13 mK, and so wouldn't give back the fixed points.
 pub fn temperature_at(ratio: F64) -> Kelvin? {
+  claim if result is some(kelvin) {
+    lowest_ratio_at(kelvin.units) <= ratio and not (lowest_ratio_at(kelvin.units + 1) <= ratio)
+  }
+
   var low = Point.hydrogen.kelvin.units, high = Point.silver.kelvin.units + 1
   if not (lowest_ratio_at(low) <= ratio < lowest_ratio_at(high)) { return none }
   while high - low > 1 {
@@ -76,4 +87,17 @@ pub fn temperature_at(ratio: F64) -> Kelvin? {
   }
 
   Kelvin.units(low)
+}
+
+// A ratio whose temperature rounds to a fixed point's is within half of the last place of it.
+pub proof fn rounding_is_within(ratio: F64, point: Point) {
+  require temperature_at(ratio) == point.kelvin
+
+  claim is_within(ratio, point.kelvin, 0.000_005)
+
+  units = point.kelvin.units
+  prove identical(0.000_005 * units_per_kelvin, 0.5)
+  prove F64(units + 1) - 0.5 == F64(units) + 0.5 by { cases point }
+  prove F64(units) + 0.5 > 1.0 by { cases point }
+  prove identical(F64(units + 1) - 0.5, F64(units) + 0.5)
 }

@@ -194,6 +194,7 @@ test "a subrange is fitted once all of its points are measured" with scenarios {
       == `{"point":"gallium","ratio":1.11812}`
     expect after.text_at("subranges.water_indium.status") == "inconsistent"
     expect after.json_at("subranges.water_zinc.missing") == `["tin","zinc"]`
+    expect number_at(after, "tolerance_kelvin") == 0.000_005
     expect after.header("cache-control") == "no-store"
   })
 }
