@@ -35,6 +35,18 @@ fn convert(
   id: Str,
   question: Question,
 ) -> TemperatureReply {
+  // The reply is what this thermometer's current fits make of the ratio that was asked about.
+  claim if succeeds {
+    any current.look_up(_, _, asked) returned now {
+      asked == id
+        and result.revision == now.calibration.snapshot.revision
+        and now.calibration.covered(result.subrange, question.ratio) == result.kelvin
+        and (question.subrange is none or question.subrange == result.subrange)
+    }
+  }
+
+  claim if succeeds { result.celsius.units == result.kelvin.units - 27_315_000 }
+
   Current { serial, calibration } = current.look_up(caller, request, id)
   found = calibration.convert(question.ratio, question.subrange) catch refusal {
     fail error_for(refusal)

@@ -5,6 +5,9 @@ import server/access_test { Customer }
 import server/request_search
 import server/scenarios { Reply, TestClient, anonymous, as_user, kill, power_loss, start }
 import server/two_worlds
+import ./its90 { Kelvin }
+import ./model { Model }
+import ./subranges { Subrange }
 
 fn with_server(scene: fn()) {
   scenarios.run(main, settings: ["ADMIN_NAME=admin", "ADMIN_PASSWORD=admin password"], scene)
@@ -353,6 +356,98 @@ test "a ratio is converted by the latest readings" with scenarios {
     _ = record(staff, path, "zinc", "2.5685")
     expect staff.get("{path}/temperature?ratio=2.5685").json_at("kelvin") == "692.67700"
     expect is_refused(staff.get("{path}/temperature?ratio=2.5686"), 422, "no_subrange")
+  })
+}
+
+// This is README.md's table. The claims take the code's word for a subrange's ends and points.
+const subrange_table: List<(Text, Text, Text, Text)> = [
+  ("water_gallium", "273.16000", "302.91460", "water gallium"),
+  ("mercury_gallium", "234.31560", "302.91460", "mercury water gallium"),
+  ("water_indium", "273.16000", "429.74850", "water indium"),
+  ("argon_water", "83.80580", "273.16000", "argon mercury water"),
+  ("oxygen_water", "54.35840", "273.16000", "oxygen argon mercury water"),
+  ("water_tin", "273.16000", "505.07800", "water indium tin"),
+  ("neon_water", "24.55610", "273.16000", "hydrogen neon oxygen argon mercury water"),
+  (
+    "hydrogen_water",
+    "13.80330",
+    "273.16000",
+    "hydrogen hydrogen_17k hydrogen_20k neon oxygen argon mercury water",
+  ),
+  ("water_zinc", "273.16000", "692.67700", "water tin zinc"),
+  ("water_aluminum", "273.16000", "933.47300", "water tin zinc aluminum"),
+  ("water_silver", "273.16000", "1234.93000", "water tin zinc aluminum silver"),
+]
+
+fn names_at(reply: Reply, path: Str) -> List<Text> {
+  json.decode<Map<Text, json.RawJson>>(reply.json_at(path)).keys()
+}
+
+test "a new thermometer lacks every point of every subrange" with scenarios {
+  with_server(() => {
+    staff = log_in("admin")
+    fits = staff.get("{register(staff, sign_up("ann"))}/fits")
+    expect fits.int_at("revision") == 0
+    expect names_at(fits, "subranges") == subrange_table.map(row => copy row.0)
+    for (name, lowest, highest, points) in subrange_table {
+      expect fits.json_at("subranges.{name}.lowest_kelvin") == lowest
+      expect fits.json_at("subranges.{name}.highest_kelvin") == highest
+      expect json.decode<List<Text>>(fits.json_at("subranges.{name}.missing")).join(" ") == points
+    }
+  })
+}
+
+// Registers a made-up thermometer, measured at its subrange's points, and returns its path.
+fn model_thermometer(staff: TestClient, thermometer: Model) -> Text {
+  path = register(staff, sign_up("ann"))
+  for point, ratio in thermometer.ratios() {
+    expect record(staff, path, point.name, "{ratio}").status() == 201
+  }
+
+  path
+}
+
+test "each subrange sends a made-up thermometer's coefficients and temperatures" with scenarios {
+  subrange = each(Subrange.all)
+  with_server(() => {
+    (staff, thermometer) = (log_in("admin"), Model { subrange })
+    path = model_thermometer(staff, thermometer)
+
+    (fits, at) = (staff.get("{path}/fits"), "subranges.{subrange.name}.coefficients")
+    wanted = model.typical_coefficients(subrange)
+    expect names_at(fits, at) == wanted.map(((name, _)) => copy name)
+    for (name, value) in wanted {
+      expect (number_at(fits, "{at}.{name}") - value).abs() <= value.abs() * 1e-6
+    }
+
+    (low, high) = (subrange.lowest.kelvin.units, subrange.highest.kelvin.units)
+    for sevenths in 0..=7 {
+      kelvin = Kelvin.units(low + (high - low) * sevenths / 7)
+      found =
+        staff.get("{path}/temperature?subrange={subrange.name}&ratio={thermometer.ratio(kelvin)}")
+      expect found.text_at("subrange") == subrange.name and found.json_at("kelvin") == "{kelvin}"
+    }
+  })
+}
+
+test "a Celsius temperature keeps its sign and its digits below zero" with scenarios {
+  with_server(() => {
+    (staff, thermometer) = (log_in("admin"), Model { subrange: :hydrogen_water })
+    path = model_thermometer(staff, thermometer)
+    cases: List<(Kelvin, Text)> = [
+      (273.15001, "0.00001"),
+      (273.15, "0.00000"),
+      (273.14999, "-0.00001"),
+      (272.65, "-0.50000"),
+      (234.3156, "-38.83440"),
+      (83.8058, "-189.34420"),
+      (13.8033, "-259.34670"),
+    ]
+
+    for (kelvin, celsius) in cases {
+      found = staff.get("{path}/temperature?ratio={thermometer.ratio(kelvin)}")
+      expect found.json_at("celsius") == celsius
+    }
   })
 }
 
