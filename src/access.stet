@@ -38,6 +38,7 @@ pub fn open(state: State, caller: SignedIn<Text>, id: Str) -> Opened {
       and (caller.role >= 1 or (row.owner == caller.id and row.owner != lab)))
 
   claim if succeeds { result.id == id and result.reader.owner == id }
+  claim if fails refusal { identical(refusal, error.not_found()) }
 
   stored = error.found(state.thermometers.get(id))
   if not may_see(caller, stored.owner) { fail error.not_found() }

@@ -8,7 +8,7 @@ import server/rules
 import server/verbs { Verbs }
 import ./access
 import ./paging { Page, Wanted }
-import ./state { Certificate, database, FileName, MediaType }
+import ./state { Certificate, database, FileName, MediaType, State }
 
 const max_certificate_bytes = 100 << 20
 
@@ -28,7 +28,7 @@ pub fn add_routes(edit router: http.Router<Text>) {
   router.write("DELETE /thermometers/:id/certificates/:certificate", remove)
 }
 
-data CertificateReply is Json {
+pub data CertificateReply is Json {
   id: Text,
   name: Text,
   media_type: Text,
@@ -95,15 +95,27 @@ fn list(
   id: Str,
   wanted: Wanted,
 ) -> Page<CertificateReply> {
-  database.read(request, state => {
-    opened = access.open(state, caller, id)
-    rows = state.certificates.all().under(id)
-    page = rows.page(wanted.from, wanted.limit, ((_, certificate_id), stored) => {
-      reply_for(certificate_id, opened.read(stored))
-    })
+  database.read(request, state => page_of(state, caller, id, wanted))
+}
 
-    Page { items: page.items, next: page.next }
+pub fn page_of(
+  state: State,
+  caller: SignedIn<Text>,
+  id: Str,
+  wanted: Wanted,
+) -> Page<CertificateReply> {
+  opened = access.open(state, caller, id)
+  rows = state.certificates.all().under(id)
+  page = rows.page(wanted.from, wanted.limit, ((_, certificate_id), stored) => {
+    reply_for(certificate_id, opened.read(stored))
   })
+
+  Page { items: page.items, next: page.next }
+}
+
+pub fn find(state: State, caller: SignedIn<Text>, id: Str, certificate: Str) -> Certificate {
+  opened = access.open(state, caller, id)
+  opened.read(error.found(state.certificates.get((id, certificate))))
 }
 
 fn download(
@@ -113,11 +125,7 @@ fn download(
   id: Str,
   certificate: Str,
 ) {
-  found = database.read(request, state => {
-    opened = access.open(state, caller, id)
-    opened.read(error.found(state.certificates.get((id, certificate))))
-  })
-
+  found = database.read(request, state => find(state, caller, id, certificate))
   attachments.send(
     request,
     database.upload_folder(),

@@ -34,12 +34,13 @@ pub fn look_up(caller: SignedIn<Text>, request: Request, id: Str) -> Current {
     }
   }
 
-  (serial, snapshot) = database.read(request, state => {
-    opened = access.open(state, caller, id)
-    (copy opened.thermometer.serial, snapshot_of(state, opened))
-  })
-
+  (serial, snapshot) = database.read(request, state => serial_and_snapshot(state, caller, id))
   Current { serial, calibration: fits_for(snapshot) }
+}
+
+pub fn serial_and_snapshot(state: State, caller: SignedIn<Text>, id: Str) -> (Text, Snapshot) {
+  opened = access.open(state, caller, id)
+  (copy opened.thermometer.serial, snapshot_of(state, opened))
 }
 
 // The thermometer's reading with this revision, if it has one and it was taken at this point.

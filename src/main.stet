@@ -17,6 +17,7 @@ import ./certificates
 import ./conversions
 import ./current
 import ./fits
+import ./privacy
 import ./readings
 import ./roles { Role }
 import ./state { database }

@@ -634,5 +634,35 @@ test "nobody else can tell that Ann has a thermometer" with scenarios {
       outsiders: [bo.client, anonymous()],
       () => staff.post("/thermometers", details("secret", ann.id)),
     )
+
+    _ = register(staff, bo)  // If ids were counted, this one's would show it.
   })
+}
+
+// Ann has a thermometer in both worlds, and Bo knows its id. Bo's own is measured and given a
+// certificate afterward, with the same ratio and the same bytes, so a shared cache entry, file or
+// counter would show in what he's sent.
+test "nobody else can tell that Ann's thermometer has a fit or a certificate" with scenarios {
+  set_time_limit(5m)
+  two_worlds.run(with_server, worlds => {
+    (staff, ann, bo) = (log_in("admin"), sign_up("ann"), sign_up("bo"))
+    (anns, bos) = (register(staff, ann), register(staff, bo))
+
+    // A server's first upload takes longer than the rest, and an id shows when it was made.
+    _ = attach(staff, bos, bytes: "an earlier scan")
+    _ = worlds.secretly(owner: ann.client, outsiders: [bo.client, anonymous()], () => {
+      fit_and_attach(staff, anns)
+    })
+
+    _ = fit_and_attach(staff, bos)
+    worlds.also_get(["{anns}/temperature?ratio=1.1", "{bos}/temperature?ratio=1.1"])
+  })
+}
+
+// Returns the reply to the certificate.
+fn fit_and_attach(staff: TestClient, path: Str) -> Reply {
+  _ = record(staff, path, "water", "1")
+  _ = record(staff, path, "gallium", "1.11812")
+  expect staff.get("{path}/temperature?ratio=1.1").status() == 200
+  attach(staff, path)
 }

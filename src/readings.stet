@@ -18,7 +18,7 @@ pub fn add_routes(edit router: http.Router<Text>) {
 data NewReading is Json { point: Point, ratio: Ratio }
   where point is not :water or ratio == 1.0, "the ratio at the water point is 1 by definition"
 
-data ReadingReply {
+pub data ReadingReply {
   revision: Int,
   point: Point,
   ratio: Ratio?,
@@ -55,14 +55,19 @@ fn append(edit state: State, tx: Tx, id: Str, point: Point, ratio: Ratio?) -> Re
 }
 
 fn list(caller: SignedIn<Text>, request: Request, id: Str, wanted: Wanted) -> Page<ReadingReply> {
-  database.read(request, state => {
-    opened = access.open(state, caller, id)
-    page = state.readings.all()
-      .under(id)
-      .page(wanted.from, wanted.limit, ((_, revision), stored) => {
-        reply_for(revision, opened.read(stored))
-      })
+  database.read(request, state => page_of(state, caller, id, wanted))
+}
 
-    Page { items: page.items, next: page.next }
+pub fn page_of(
+  state: State,
+  caller: SignedIn<Text>,
+  id: Str,
+  wanted: Wanted,
+) -> Page<ReadingReply> {
+  opened = access.open(state, caller, id)
+  page = state.readings.all().under(id).page(wanted.from, wanted.limit, ((_, revision), stored) => {
+    reply_for(revision, opened.read(stored))
   })
+
+  Page { items: page.items, next: page.next }
 }

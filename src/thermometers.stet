@@ -19,7 +19,7 @@ pub fn add_routes(edit router: http.Router<Text>) {
 // `customer` is a member's id, or none for one of the lab's own thermometers.
 data Details is Json { serial: Serial, customer: Text? }
 
-data ThermometerReply { id: Text, serial: Text, customer: Text? }
+pub data ThermometerReply { id: Text, serial: Text, customer: Text? }
 ThermometerReply is Json { writes_null = true }
 
 fn reply_for(id: Str, row: Thermometer, owner: Str) -> ThermometerReply {
@@ -55,7 +55,7 @@ fn correct(caller: Staff<Text>, request: Request, id: Str, details: Details) -> 
   })
 }
 
-fn describe(state: State, caller: SignedIn<Text>, id: Str) -> ThermometerReply {
+pub fn describe(state: State, caller: SignedIn<Text>, id: Str) -> ThermometerReply {
   opened = access.open(state, caller, id)
   reply_for(id, opened.thermometer, opened.owner)
 }
