@@ -12,6 +12,9 @@ import ./state { Certificate, database, FileName, MediaType, State }
 
 const max_certificate_bytes = 100 << 20
 
+// An upload's owner is its thermometer, so this limits the total of each one's certificates.
+pub const quota = attachments.Options { max_bytes_per_owner: 1 << 30 }
+
 const upload_options = http.Options {
   max_body: max_certificate_bytes,
   stream_body: true,

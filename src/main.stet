@@ -55,7 +55,7 @@ fn main() {
 
   // Check the settings first, since opening the data may upgrade it, and that can't be undone.
   http_config.validate(host)
-  with saved_state.Store = database.open(),
+  with saved_state.Store = database.open(saved_state.Options { files: certificates.quota }),
       settings.Given = settings.give(cached.new(current.Fitter {})) {
     members.add_admin_from_env("ADMIN_NAME", "ADMIN_PASSWORD", database, role: Role.admin.level)
     cores.each(config.core_count(port), _ => {

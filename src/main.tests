@@ -516,6 +516,58 @@ test "a certificate needs staff, a thermometer, a name and some bytes" with scen
   })
 }
 
+// "é" takes two bytes, and the limits count bytes.
+test "a serial may have 200 bytes, and no more" with scenarios {
+  with_server(() => {
+    (staff, ann) = (log_in("admin"), sign_up("ann"))
+    longest = "é".repeat(100)
+    path = register(staff, ann, longest)
+    expect staff.post("/thermometers", details("{longest}x", ann.id)).status() == 400
+    expect staff.put(path, details("{longest}x", ann.id)).status() == 400
+
+    expect staff.get("/thermometers").int_at("items.size") == 1
+    expect ann.client.get("{path}/fits").text_at("serial") == longest
+  })
+}
+
+test "a certificate's name and media type may each have 255 bytes, and no more" with scenarios {
+  with_server(() => {
+    staff = log_in("admin")
+    path = register(staff, sign_up("ann"))
+    (name, media_type) = ("é".repeat(127) + "x", "application/" + "x".repeat(243))
+    for (more_name, more_type, status) in [("x", "", 400), ("", "x", 400), ("", "", 201)] {
+      typed = staff.with_header("content-type", media_type + more_type)
+      url = "{path}/certificates?name={name.percent_encode()}{more_name}"
+      expect typed.call_with_bytes("POST", url, scan).status() == status
+    }
+
+    listed = staff.get("{path}/certificates")
+    expect listed.int_at("items.size") == 1 and listed.text_at("items.0.name") == name
+    expect listed.text_at("items.0.media_type") == media_type
+    expect staff.get("{path}/certificates/{listed.text_at("items.0.id")}").bytes() == scan
+  })
+}
+
+// This sends a byte every 30 s on a raw connection, since a minute's silence also ends an upload.
+test "an upload may take 30 minutes, and no more" with scenarios {
+  (minutes, is_kept) = each((29, true), (31, false))
+  with_server(() => {
+    staff = log_in("admin")
+    path = register(staff, sign_up("ann"))
+    token = anonymous().post("/login", "name=admin&password=admin+password", :form).text_at("token")
+    head = "POST {path}/certificates?name=scan.pdf HTTP/1.1\r\nhost: 127.0.0.1\r\n"
+      + "authorization: Bearer {token}\r\ncontent-length: {2 * minutes}\r\n\r\n"
+    var reply = scenarios.write_bytes("upload", head, 30s)
+    for _ in 0..2 * minutes {
+      if not reply.bytes().is_empty() { break }
+      reply = scenarios.write_bytes("upload", "x", 30s)
+    }
+
+    expect reply.body.starts_with(if is_kept { "HTTP/1.1 201" } else { "HTTP/1.1 504" })
+    expect staff.get("{path}/certificates").int_at("items.size") == if is_kept { 1 } else { 0 }
+  })
+}
+
 test "whatever fails, an acknowledged certificate is kept and a retry doesn't attach it twice"
     with scenarios {
   with_server(() => {

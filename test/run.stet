@@ -1,5 +1,5 @@
 // Runs the built server on real sockets and files: a thermometer that's measured at every point,
-// the largest certificate, and a kill.
+// the largest certificate, a kill, and the limits on certificates.
 import exec
 import json { Json }
 import settings
@@ -13,6 +13,7 @@ data Reading is Json { point: Text, ratio: F64 }
 data Temperature is Json { revision: Int, kelvin: F64 }
 
 const largest_certificate = 100 << 20
+const largest_total = 1 << 30
 const admin = Login { name: "admin", password: "a long password" }
 
 // Each point's name, a thermometer's ratio there, and its temperature.
@@ -51,6 +52,37 @@ fn start() -> exec.Child {
   server
 }
 
+// Fails the script unless an attempt to attach these bytes gets this status.
+fn attach(api: web.Client, id: Str, bytes: [u8], status: Int) {
+  request = web.Request { method: "POST", body: :bytes("application/pdf", bytes) }
+  :response(response) = api.send("/thermometers/{id}/certificates?name=more.pdf", request)
+    else panic("{bytes.size} bytes got no response")
+  if response.status != status {
+    panic("{bytes.size} bytes got {response.status}, not {status}")
+  }
+}
+
+// The thermometer has just this one certificate, which is `scan`.
+fn try_limits(api: web.Client, id: Str, certificate: Str, scan: [u8]) {
+  attach(api, id, List.filled(largest_certificate + 1, u8(0)), 413)
+
+  var room = largest_total - scan.size
+  while room >= scan.size {
+    attach(api, id, scan, 201)
+    room -= scan.size
+  }
+
+  attach(api, id, scan[..room + 1], 403)
+  attach(api, id, scan[..room], 201)
+  attach(api, id, scan[..1], 403)
+
+  // Each thermometer has its own total, and removing a certificate makes room.
+  attach(api, api.post_json<Saved>("/thermometers", `{"serial":"S-2"}`).id, scan[..1], 201)
+  _ = api.request("/thermometers/{id}/certificates/{certificate}", web.Request { method: "DELETE" })
+  attach(api, id, scan, 201)
+  attach(api, id, scan[..1], 403)
+}
+
 fn main() {
   url = settings.url("URL") else panic("URL isn't set")
   var api = web.Client { site: web.site(url), timeout: 2m }, server = start()
@@ -82,6 +114,8 @@ fn main() {
   })
 
   if download.body != scan { panic("the certificate has changed") }
+
+  try_limits(api, id, certificate, scan)
 
   // On Windows, :term is a kill.
   stopped = exec.stop(server, :term, 10s)
