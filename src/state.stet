@@ -62,6 +62,18 @@ pub const database = saved_state.Database<State>.new()
 // How many readings a thermometer has. None is ever removed, so a revision never comes twice.
 pub fn State.revision(self, id: Str) -> Int { @readings.count_under(id) }
 
+// No reading is numbered past its thermometer's count. So a new one, which takes the next revision,
+// is later than all the others.
+spec fn State.is_in_sequence(self) -> Bool {
+  every id: Text {
+    every revision: Int {
+      @readings.row((id, revision)) is none or revision <= @readings.count_in(:under(id))
+    }
+  }
+}
+
+pub proof fn new_state_is_in_sequence() { claim State {}.is_in_sequence() }
+
 pub State is saved_state.Stored {
   keeps_members = true
   keeps_files = true
@@ -101,6 +113,10 @@ pub State is saved_state.Stored {
     none_removed = thermometers.all_changes(before.thermometers, (_, _, row) => row is not none)
     kept_none_removed = tx.keeps_rule("a thermometer is never removed", none_removed)
     proved require kept_none_removed
+
+    if not tx.skips_proof {
+      proved require if before.is_in_sequence() { after.is_in_sequence() }
+    }
   }
 }
 

@@ -3,11 +3,12 @@
 import ./roles { Role }
 
 // Returns whether the rules let someone in `role` make this edit to a lab with one thermometer,
-// which has one reading.
+// which has one reading and one certificate.
 fn is_allowed(role: Role, make_edit: fn(edit State)) -> Bool {
   var before = State {}
   add_thermometer(edit before, "t1")
   add_reading(edit before, "t1", 1)
+  add_certificate(edit before, "t1", "t1", "c0")
   var after = copy before, tx = saved_state.fake_tx("ann", Moment.epoch(), role: role.level)
   make_edit(edit after)
   saved_state.run_rules(before, after, edit tx)
@@ -26,7 +27,7 @@ fn add_reading(edit state: State, id: Str, revision: Int, ratio: Ratio = 1.89) {
   state.readings.put((id, revision), reading(id, ratio))
 }
 
-fn add_certificate(edit state: State, id: Str, owner: Str) {
+fn add_certificate(edit state: State, id: Str, owner: Str, key: Str = "c1") {
   certificate = Certificate {
     file: attachments.fake_file(),
     name: "scan.pdf",
@@ -35,7 +36,7 @@ fn add_certificate(edit state: State, id: Str, owner: Str) {
     attached_at: Moment.epoch(),
   }
 
-  state.certificates.put((id, "c1"), Private(owner, certificate))
+  state.certificates.put((id, key), Private(owner, certificate))
 }
 
 test "only staff change the lab's records" {
@@ -43,6 +44,14 @@ test "only staff change the lab's records" {
   expect is_allowed(role, state => add_thermometer(edit state, "t2")) == (role is not :customer)
   expect is_allowed(role, state => add_reading(edit state, "t1", 2)) == (role is not :customer)
   expect is_allowed(role, state => add_certificate(edit state, "t1", "t1"))
+    == (role is not :customer)
+}
+
+test "only staff give a thermometer to someone else, or remove a certificate" {
+  role = each(Role.all)
+  bos = Private("bo", Thermometer { serial: "S-1" })
+  expect is_allowed(role, state => state.thermometers.put("t1", bos)) == (role is not :customer)
+  expect is_allowed(role, state => state.certificates.remove(("t1", "c0")))
     == (role is not :customer)
 }
 
