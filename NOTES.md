@@ -37,6 +37,7 @@
 - A thermometer is never removed, and two may share a serial, which has up to 200 bytes.
 - A thermometer with no customer is the lab's own. One that's given to another customer takes all of
   its readings and certificates along, and the old customer loses sight of them at once.
-- A certificate may be any file that isn't empty, and its name has up to 255 bytes. A thermometer's
-  certificates may total 1 GiB, and an upload may take 30 minutes.
+- A certificate may be any file that isn't empty, and its name and media type have up to 255 bytes
+  each. A thermometer's certificates may total 1 GiB, and an upload may take 30 minutes, but ends
+  after a minute's silence.
 - An admin comes only from the settings `ADMIN_NAME` and `ADMIN_PASSWORD`.

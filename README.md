@@ -84,18 +84,41 @@ is a 422, whose `error` is `incomplete`, `inconsistent`, `out_of_range` or `no_s
 Proved:
 - A conversion succeeds only if its subrange has a ratio at every required point. Its result lies
   between that subrange's lowest and highest points, and its ratio between the two measured there.
-- A ratio at any other point makes no difference to a subrange's fit.
+- A ratio that a subrange covers is accepted, and gets the temperature on that subrange's curve. A
+  subrange covers it if it's fitted, and both the ratio and that temperature are between its ends.
+  With no subrange named, the first that covers it is used. A refusal has the true reason.
+- A fitted subrange converts the ratio at each of its points to that point's temperature, apart from
+  hydrogen in `neon_water`, which is below its range.
+- A conversion's reply holds that temperature, in kelvin and in Celsius, and the revision it rests on.
+- A ratio at any other point makes no difference to a subrange's fit, or to whether it has one.
+- Fits are made from the latest reading at each point, and a withdrawn point counts as unmeasured.
+  Each request reads those afresh, and a new reading is always later than the others.
 - No route changes or removes a reading, and only staff change thermometers, readings or certificates.
-- A saved thermometer, reading or certificate is opened only for staff or for its customer. This
-  trusts the server library's sign-in and store.
+- A saved thermometer, reading or certificate is opened only for staff or for its customer. Any other
+  customer's look-up of it gets the same 404 as for a thermometer that doesn't exist.
+
+Where the proofs stop:
+- They trust the server library's sign-in and store, and the cache to give back what was put in it.
+- They take the subranges' table, the reference function and the formula for a curve as written.
+- They don't say that any readings are fitted. Code that called them all `inconsistent` would pass.
+- They end at the values that a handler works with, before its JSON or its error's code is written.
+- The proof of the 404 covers the look-ups that src/privacy.stet lists, and trusts each route to pass
+  the real caller. It says nothing of how long a reply takes.
+- They cover the calls that return, and don't rule out a panic, which fails that one request.
 
 Checked at run time:
-- A fit is kept only if it gives back each of its points' temperatures within 0.005 mK.
+- A fit is kept only if its ratios rise, and each converts back to its point's five decimals. It's
+  proved that no fit skips those checks, and that one which passes is within the stated 0.005 mK.
+- A fit is kept only if its curve rises at each of 500 steps.
 - A fit from the cache is used only if it was made from the revision and ratios that were just read.
 
 Only tested:
 - The scale's constants, and each subrange's points and terms. NOTES.md has a caution about them.
-- That good readings are fitted and converted, with the right coefficients and the right temperatures
-  between the points, and that the replies carry those numbers.
-- Finding the latest reading at each point, also while several technicians record at once.
+- That good readings are fitted, with the right coefficients and the right temperatures between the
+  points, and that the replies show those numbers and the right refusals.
+- That a reading is saved as it was sent, and counts at once, also while several technicians record.
+- That no reply to another customer, including a list, changes when a thermometer is registered,
+  measured or given a certificate.
+- The limits on a serial, on a certificate's name, size and upload time, and on a thermometer's total
+  of certificates. To try that total, test/run.stet needs a little over 1 GiB of disk.
 - That readings and certificates survive crashes, power loss and disk faults.
