@@ -13,11 +13,15 @@ fn with_server(scene: fn()) {
   scenarios.run(main, settings: ["ADMIN_NAME=admin", "ADMIN_PASSWORD=admin password"], scene)
 }
 
-data Person { id: Text, client: TestClient }
+data Person { id: Text, token: Text, client: TestClient }
 
 fn enter(path: Str, name: Str) -> Person {
   reply = anonymous().post(path, "name={name}&password={name}+password", :form)
-  Person { id: reply.text_at("id"), client: as_user(name).with_login(reply) }
+  Person {
+    id: reply.text_at("id"),
+    token: reply.text_at("token"),
+    client: as_user(name).with_login(reply),
+  }
 }
 
 fn sign_up(name: Str) -> Person { enter("/join", name) }
@@ -634,6 +638,36 @@ test "staff remove a certificate that was attached by mistake" with scenarios {
     expect ann.client.delete(file).status() == 403
     expect staff.delete(file).status() == 204
     expect ann.client.get(file).status() == 404 and staff.delete(file).status() == 404
+  })
+}
+
+// It's much more than a connection holds unread.
+const long_scan_size = 1 << 20
+
+// Attaches a long scan, and returns its path.
+fn attach_long_scan(staff: TestClient, path: Str) -> Text {
+  id = attach(staff, path, bytes: List.filled(long_scan_size, u8('x'))).text_at("id")
+  "{path}/certificates/{id}"
+}
+
+// Starts to download a long scan, and reads nothing until 35 s after `meanwhile`. Returns whether
+// all of it came.
+fn slow_download_finishes(reader: Person, file: Str, meanwhile: fn()) -> Bool {
+  head = "GET {file} HTTP/1.1\r\nhost: 127.0.0.1\r\nauthorization: Bearer {reader.token}\r\n\r\n"
+  expect scenarios.write_bytes("download", head, 0s).bytes().is_empty()
+  scenarios.wait(1s)
+  meanwhile()
+  scenarios.wait(35s)
+  scenarios.write_bytes("download", "", 10s).bytes().size > long_scan_size
+}
+
+test "a download stops once its thermometer is given to another customer" with scenarios {
+  with_server(() => {
+    (staff, ann, bo) = (log_in("admin"), sign_up("ann"), sign_up("bo"))
+    path = register(staff, ann)
+    expect not slow_download_finishes(ann, attach_long_scan(staff, path), () => {
+      expect staff.put(path, details("S-1", bo.id)).status() == 200
+    })
   })
 }
 
