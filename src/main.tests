@@ -658,7 +658,9 @@ fn slow_download_finishes(reader: Person, file: Str, meanwhile: fn()) -> Bool {
   scenarios.wait(1s)
   meanwhile()
   scenarios.wait(35s)
-  scenarios.write_bytes("download", "", 10s).bytes().size > long_scan_size
+  received = scenarios.write_bytes("download", "", 10s).bytes()
+  expect received.starts_with("HTTP/1.1 200")
+  received.size > long_scan_size
 }
 
 test "a download stops once its thermometer is given to another customer" with scenarios {
@@ -668,6 +670,34 @@ test "a download stops once its thermometer is given to another customer" with s
     expect not slow_download_finishes(ann, attach_long_scan(staff, path), () => {
       expect staff.put(path, details("S-1", bo.id)).status() == 200
     })
+  })
+}
+
+type Change = rename | give_away | keep_for_lab | remove | remove_another | dismiss | log_out
+
+test "whatever changes, a download goes on only if its reader could start it again" with scenarios {
+  (change, is_technician) = (each(Change.all), each(false, true))
+  with_server(() => {
+    (admin, ann, bo, tess) = (log_in("admin"), sign_up("ann"), sign_up("bo"), sign_up("tess"))
+    _ = admin.put("/members/{tess.id}/role", `{"role":"technician"}`)
+    path = register(admin, ann)
+    (file, another) = (attach_long_scan(admin, path), attach(admin, path).text_at("id"))
+    reader = if is_technician { tess } else { ann }
+    finished = slow_download_finishes(reader, file, () => {
+      reply = match change {
+        :rename => admin.put(path, details("S-2", ann.id))
+        :give_away => admin.put(path, details("S-1", bo.id))
+        :keep_for_lab => admin.put(path, `{"serial":"S-1"}`)
+        :remove => admin.delete(file)
+        :remove_another => admin.delete("{path}/certificates/{another}")
+        :dismiss => admin.put("/members/{tess.id}/role", `{"role":"customer"}`)
+        :log_out => reader.client.post("/logout", "")
+      }
+
+      expect reply.status() < 300
+    })
+
+    expect finished == (reader.client.get(file).status() == 200)
   })
 }
 
