@@ -36,7 +36,9 @@
 - Withdrawing a point makes a new revision, even if the point had no reading.
 - A thermometer is never removed, and two may share a serial, which has up to 200 bytes.
 - A thermometer with no customer is the lab's own. One that's given to another customer takes all of
-  its readings and certificates along, and the old customer loses sight of them at once.
+  its readings and certificates along, and the old customer's next request is refused.
+- A download that's under way is cut off within 30 s if its reader may no longer see the certificate,
+  or if that's removed.
 - A certificate may be any file that isn't empty, and its name and media type have up to 255 bytes
   each. A thermometer's certificates may total 1 GiB, and an upload may take 30 minutes, but ends
   after a minute's silence.

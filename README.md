@@ -119,6 +119,7 @@ Only tested:
 - That a reading is saved as it was sent, and counts at once, also while several technicians record.
 - That no reply to another customer, including a list, changes when a thermometer is registered,
   measured or given a certificate.
+- That a download stops when its reader loses access, and otherwise goes on.
 - The limits on a serial, on a certificate's name, size and upload time, and on a thermometer's total
   of certificates. To try that total, test/run.stet needs a little over 1 GiB of disk.
 - That readings and certificates survive crashes, power loss and disk faults.

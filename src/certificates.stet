@@ -121,14 +121,21 @@ pub fn find(state: State, caller: SignedIn<Text>, id: Str, certificate: Str) -> 
   opened.read(error.found(state.certificates.get((id, certificate))))
 }
 
-fn download(
-  caller: SignedIn<Text>,
-  edit out: http.Stream,
-  request: Request,
-  id: Str,
-  certificate: Str,
-) {
-  found = database.read(request, state => find(state, caller, id, certificate))
+// Someone who may see a certificate. A download can be slow, so this is the route's caller, which
+// the server admits again every 30 s for as long as it lasts.
+check Downloader { certificate: Certificate }
+
+data InPath { id: Text, certificate: Text }
+
+Downloader is verbs.Caller<Text> {
+  checks = ["may see the certificate"]
+  fn admit(take by: SignedIn<Text>, given: InPath, edit _tx: verbs.NoDatabase) -> Downloader {
+    Downloader { certificate: find(database.state(), by, given.id, given.certificate) }
+  }
+}
+
+fn download(caller: Downloader, edit out: http.Stream, request: Request) {
+  found = caller.certificate
   attachments.send(
     request,
     database.upload_folder(),

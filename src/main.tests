@@ -658,9 +658,12 @@ fn slow_download_finishes(reader: Person, file: Str, meanwhile: fn()) -> Bool {
   scenarios.wait(1s)
   meanwhile()
   scenarios.wait(35s)
-  received = scenarios.write_bytes("download", "", 10s).bytes()
-  expect received.starts_with("HTTP/1.1 200")
-  received.size > long_scan_size
+  reply = scenarios.write_bytes("download", "", 10s)
+
+  // A download is cut off by resetting its connection, which drops whatever hadn't been read.
+  if reply.is_closed() and reply.bytes().is_empty() { return false }
+  expect reply.bytes().starts_with("HTTP/1.1 200") and reply.bytes().size > long_scan_size
+  true
 }
 
 test "a download stops once its thermometer is given to another customer" with scenarios {
