@@ -49,6 +49,16 @@ test "a ratio far outside the points is refused, though the curve comes back bet
   expect calibration.convert(18.0, :water_zinc) fails :out_of_range
 }
 
+test "a curve that turns back just before its last point isn't fitted" {
+  // The curve peaks near W = 3.598, above the zinc point's temperature.
+  calibration = calibrated(Map.of_pairs([
+    (Point.water, Ratio(1.0)),
+    (Point.tin, Ratio(1.8926)),
+    (Point.zinc, Ratio(3.602)),
+  ]))
+  expect calibration.convert(3.6, :water_zinc) fails :inconsistent
+}
+
 test "with no subrange named, the narrowest one that's fitted and covers the ratio is used" {
   var ratios = model.all_ratios()
   expect calibrated(ratios).convert(1.05, none).subrange is :water_gallium
