@@ -59,6 +59,33 @@ test "a curve that turns back just before its last point isn't fitted" {
   expect calibration.convert(3.6, :water_zinc) fails :inconsistent
 }
 
+// Moves one point's ratio toward `wrong`, for as long as the subrange is still fitted.
+fn barely_fitted(subrange: Subrange, point: Point, take wrong: Ratio) -> Ratios {
+  var kept = model.all_ratios()
+  for _ in 0..50 {
+    var tried = copy kept
+    tried[point] = (kept[point] + wrong) / 2.0
+    if fitting.fit(subrange, tried) is :fitted(_) { kept = tried } else { wrong = tried[point] }
+  }
+
+  kept
+}
+
+test "however wrong a reading is, a fit converts all between its ends, in order" {
+  subrange = each(Subrange.all)
+  point = each(required_points(subrange).filter(point => point is not :water))
+  ratios = barely_fitted(subrange, point, model.all_ratios()[point] * each(0.01, 100.0))
+  (calibration, low, high) = (calibrated(ratios), ratios[subrange.lowest], ratios[subrange.highest])
+
+  // These steps are much finer than the code's, and fall between them.
+  steps = 7_919
+  kelvins = List.filled_by(steps - 1, i => {
+    calibration.convert(low * (high / low).pow(F64(i + 1) / F64(steps)), subrange).kelvin
+  })
+
+  expect kelvins.is_sorted()
+}
+
 test "with no subrange named, the narrowest one that's fitted and covers the ratio is used" {
   var ratios = model.all_ratios()
   expect calibrated(ratios).convert(1.05, none).subrange is :water_gallium
