@@ -28,7 +28,7 @@
 
 ## Other rules
 - A subrange is `inconsistent`, and converts nothing, if its ratios don't rise with temperature, if
-  its curve turns back between its ends (judged at 500 steps), or if it misses one of its points.
+  its curve turns back between its ends or very nearly does, or if it misses one of its points.
   The readings are still recorded. A wrong ratio that gives a possible curve isn't noticed.
 - A ratio is any finite number above 0. A ratio just past an end point's is refused, even if its
   temperature would round to that point's.

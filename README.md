@@ -109,7 +109,8 @@ Where the proofs stop:
 Checked at run time:
 - A fit is kept only if its ratios rise, and each converts back to its point's five decimals. It's
   proved that no fit skips those checks, and that one which passes is within the stated 0.005 mK.
-- A fit is kept only if its curve rises at each of 500 steps.
+- A fit is kept only if its curve rises at each of 500 steps, by more than half as much as at the
+  steps beside it. That such a curve never turns back inside a step is only tested.
 - A fit from the cache is used only if it was made from the revision and ratios that were just read.
 
 Only tested:

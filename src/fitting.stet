@@ -158,7 +158,7 @@ fn solve(subrange: Subrange, measured: [Measured]) -> List<Coefficient>? {
   low = subranges.ratio_at(measured, subrange.lowest)
   high = subranges.ratio_at(measured, subrange.highest)
   curve = samples(low, high).map(ratio => corrected(coefficients, ratio))
-  if is_rising(curve) { coefficients } else { none }
+  if is_rising(curve) and is_steady(curve) { coefficients } else { none }
 }
 
 const sample_steps = 500
@@ -173,6 +173,17 @@ fn is_rising(values: [F64]) -> Bool {
 
   for i in 1..values.size {
     if not (values[i - 1] < values[i]) { return false }
+  }
+
+  true
+}
+
+// Whether each step rises by more than half as much as those beside it. A curve can turn back
+// inside one step and still end it higher, but to do so it has to flatten much faster than that.
+fn is_steady(curve: [F64]) -> Bool {
+  for i in 2..curve.size {
+    (before, after) = (curve[i - 1] - curve[i - 2], curve[i] - curve[i - 1])
+    if not (before / 2.0 < after < before * 2.0) { return false }
   }
 
   true

@@ -19,6 +19,25 @@ test "a fit finds the coefficients of a made-up thermometer" (subrange: Subrange
   }
 }
 
+// A thermometer's extra resistance, in millionths of that at the water point. ITS-90 allows about
+// 600, and an industrial thermometer has about 16,000.
+type Impurity = Int where 0 <= it <= 20_000
+type Millikelvin = Int where -50 <= it <= 50
+
+test "any real thermometer is fitted, even with each point measured a little off" (
+  impurity: Impurity,
+  errors: [Millikelvin; 14],
+) {
+  extra = F64(impurity) / 1e6
+  var ratios = Ratios()
+  for i, point in Point.all {
+    ideal = its90.reference_ratio(point.kelvin + Kelvin.units(errors[i] * 100))
+    ratios[point] = if point is :water { 1.0 } else { (ideal + extra) / (1.0 + extra) }
+  }
+
+  for subrange in Subrange.all { expect fit(subrange, ratios) is :fitted(_) }
+}
+
 test "a subrange says which of its points is missing" {
   (subrange, point) = (each(Subrange.all), each(Point.all))
   var ratios = model.all_ratios()
