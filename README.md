@@ -89,7 +89,8 @@ Proved:
   With no subrange named, the first that covers it is used. A refusal has the true reason.
 - A fitted subrange converts the ratio at each of its points to that point's temperature, apart from
   hydrogen in `neon_water`, which is below its range.
-- A conversion's reply holds that temperature, in kelvin and in Celsius, and the revision it rests on.
+- Once it has a thermometer's fits, the route accepts all that they cover. Its reply holds that
+  subrange and temperature, in kelvin and in Celsius, and the revision it rests on.
 - A ratio at any other point makes no difference to a subrange's fit, or to whether it has one.
 - Fits are made from the latest reading at each point, and a withdrawn point counts as unmeasured.
   Each request reads those afresh, and a new reading is always later than the others.

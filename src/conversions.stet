@@ -45,6 +45,13 @@ fn convert(
     }
   }
 
+  // The route refuses only what the fits refuse, and leaves the choice of a subrange to them.
+  claim every current.look_up returned now {
+    if now.calibration.convert(question.ratio, question.subrange) returns found {
+      succeeds and result.subrange == found.subrange
+    }
+  }
+
   claim if succeeds { result.celsius.units == result.kelvin.units - 27_315_000 }
 
   Current { serial, calibration } = current.look_up(caller, request, id)
