@@ -94,6 +94,7 @@ Proved:
 - A ratio at any other point makes no difference to a subrange's fit, or to whether it has one.
 - Fits are made from the latest reading at each point, and a withdrawn point counts as unmeasured.
   Each request reads those afresh, and a new reading is always later than the others.
+- A new reading has the point and the ratio that were sent, and goes under the thermometer named.
 - No route changes or removes a reading, and only staff change thermometers, readings or certificates.
 - A saved thermometer, reading or certificate is opened only for staff or for its customer. Any other
   customer's look-up of it gets the same 404 as for a thermometer that doesn't exist.
@@ -118,7 +119,7 @@ Only tested:
 - The scale's constants, and each subrange's points and terms. NOTES.md has a caution about them.
 - That good readings are fitted, with the right coefficients and the right temperatures between the
   points, and that the replies show those numbers and the right refusals.
-- That a reading is saved as it was sent, and counts at once, also while several technicians record.
+- That an accepted reading is saved, and counts at once, also while several technicians record.
 - That no reply to another customer, including a list, changes when a thermometer is registered,
   measured or given a certificate.
 - That a download stops when its reader loses access, and otherwise goes on.

@@ -34,6 +34,10 @@ fn reply_for(revision: Int, reading: Reading) -> ReadingReply {
 }
 
 fn record(caller: Staff<Text>, request: Request, id: Str, new: NewReading) -> Response {
+  claim before append(_, _, to, at, saved) {
+    to == id and at == new.point and identical(saved, some(new.ratio))
+  }
+
   database.write(request, caller, (state, tx) => {
     Created(append(edit state, tx, id, new.point, new.ratio)).respond()
   })
@@ -41,12 +45,21 @@ fn record(caller: Staff<Text>, request: Request, id: Str, new: NewReading) -> Re
 
 // A later reading replaces a wrong ratio. This is for one at a point that wasn't measured at all.
 fn withdraw(caller: Staff<Text>, request: Request, id: Str, point: Point) -> Response {
+  claim before append(_, _, to, at, saved) { to == id and at == point and saved is none }
+
   database.write(request, caller, (state, tx) => {
     http.json_of(200, append(edit state, tx, id, point, none))
   })
 }
 
 fn append(edit state: State, tx: Tx, id: Str, point: Point, ratio: Ratio?) -> ReadingReply {
+  claim if succeeds {
+    identical(
+      state.readings.row((id, result.revision)),
+      some(Private(id, Reading { point, ratio, recorded_by: tx.user_id, recorded_at: tx.now })),
+    )
+  }
+
   owner = access.to_add_records(state, tx, id)
   revision = state.revision(id) + 1
   reading = Reading { point, ratio, recorded_by: tx.user_id, recorded_at: tx.now }
