@@ -96,6 +96,7 @@ Proved:
   Each request reads those afresh, and a new reading is always later than the others.
 - A new reading has the point and the ratio that were sent, and goes under the thermometer named.
 - No route changes or removes a reading, and only staff change thermometers, readings or certificates.
+- Only an admin can give a member a role, and never the admin's.
 - A saved thermometer, reading or certificate is opened only for staff or for its customer. Any other
   customer's look-up of it gets the same 404 as for a thermometer that doesn't exist.
 

@@ -58,6 +58,9 @@ data NewRole { appointment: Appointment }
 NewRole is Json { appointment as "role" }
 
 fn set_role(caller: Staff<Text>, request: Request, id: Str, new: NewRole) -> Response {
+  // Only an admin gives a role, and never an admin's. The numbers don't come from `Role`.
+  claim before members.set_role(_, _, level) { caller.role >= 2 and level <= 1 }
+
   permission = access.to_appoint(caller)
   database.write(request, caller, (_, tx) => {
     _ = error.found(tx.members.get(id))

@@ -26,6 +26,9 @@ import ./thermometers
 // The only way to look inside a saved row is to pass the check in `access.open`.
 claim never uses private_rows.read_as except [access.open]
 
+// One route changes a member's role, and its claim says who may.
+claim never uses members.set_role except [accounts.set_role]
+
 // The only way to a cached fit starts by reading the thermometer's latest readings.
 claim never uses cached.Cache.ask except [current.look_up]
 
