@@ -1,6 +1,14 @@
 # Notes
 
 ## Open questions
+- **How far from the ideal thermometer's may a ratio be?** SPEC.md sets no bound, and has every
+  complete subrange fitted, so a typo can give a wrong temperature that looks right. With tin at
+  1.8926 and zinc at 2.5686, the ratio 1.5 is 401.02 K. Record 11.1812 for gallium's 1.11812, and it's
+  274.61 K, since `water_gallium` is now the narrowest subrange that covers it. Resistances in ohms
+  can get fitted too. A bound for each point, which the lab would have to choose, would refuse those.
+  Until then, name the subrange in a conversion, and look at its coefficients.
+- **May a complete subrange go without a fit?** Here it does if its curve is impossible (see
+  `inconsistent` below). The alternative is to fit it anyway, and let two ratios share a temperature.
 - **Which scale?** SPEC.md names none. This uses ITS-90's fixed points, subranges and deviation
   functions. Its constants were written without the published text at hand. They agree with the
   scale's table of reference ratios and with its inverse functions, which were written the same way,
@@ -15,7 +23,11 @@
 - **What about the points near 17 K and 20.3 K?** ITS-90 lets their temperatures vary a little. Here
   they are 17.035 K and 20.27 K, so a technician has to correct each ratio to that temperature.
 - **Who is a customer?** SPEC.md doesn't say. Anyone may join, and sees nothing until staff assign a
-  thermometer to them.
+  thermometer to them. One address may make about 600 accounts an hour, and none can be removed or
+  have a forgotten password reset. The alternative is for staff to invite each customer.
+- **May a certificate be removed?** SPEC.md only has them attached. Here any technician can remove one
+  for good, and the log says from which thermometer, but not which certificate. The alternative is to
+  keep it, and hide it from the customer.
 
 ## Rules that must always hold
 1. I never get a temperature from a subrange that lacks one of its required points.
@@ -29,14 +41,17 @@
 ## Other rules
 - A subrange is `inconsistent`, and converts nothing, if its ratios don't rise with temperature, if
   its curve turns back between its ends or very nearly does, or if it misses one of its points.
-  The readings are still recorded. A wrong ratio that gives a possible curve isn't noticed.
+  The readings are still recorded.
 - A ratio is any finite number above 0. A ratio just past an end point's is refused, even if its
   temperature would round to that point's.
+- A query's unknown names are ignored, so a conversion with `subrange` misspelled names none. A `from`
+  that isn't one of that list's cursors gets the first page.
 - Temperatures are rounded to five decimals. Coefficients aren't rounded.
 - Withdrawing a point makes a new revision, even if the point had no reading.
 - A thermometer is never removed, and two may share a serial, which has up to 200 bytes.
 - A thermometer with no customer is the lab's own. One that's given to another customer takes all of
   its readings and certificates along, and the old customer's next request is refused.
+- A `PUT` that gives only a serial makes the thermometer the lab's own.
 - A download that's under way is cut off within 30 s if its reader may no longer see the certificate,
   or if that's removed.
 - A certificate may be any file that isn't empty, and its name and media type have up to 255 bytes

@@ -104,6 +104,8 @@ Where the proofs stop:
 - They trust the server library's sign-in and store, and the cache to give back what was put in it.
 - They take the subranges' table, the reference function and the formula for a curve as written.
 - They don't say that any readings are fitted. Code that called them all `inconsistent` would pass.
+- They take each reading as true. A mistyped ratio that gives a possible curve is fitted and used, even
+  if the other readings contradict it. NOTES.md has an example.
 - They end at the values that a handler works with, before its JSON or its error's code is written.
 - The proof of the 404 covers the look-ups that src/privacy.stet lists, and trusts each route to pass
   the real caller. It says nothing of how long a reply takes.
