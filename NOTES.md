@@ -7,24 +7,10 @@
   274.61 K, since `water_gallium` is now the narrowest subrange that covers it. Resistances in ohms
   can get fitted too. A bound for each point, which the lab would have to choose, would refuse those.
   Until then, name the subrange in a conversion, and look at its coefficients.
-- **May a complete subrange go without a fit?** Here it does if its curve is impossible (see
-  `inconsistent` below). The alternative is to fit it anyway, and let two ratios share a temperature.
-- **Which scale?** SPEC.md names none. This uses ITS-90's fixed points, subranges and deviation
-  functions. Its constants were written without the published text at hand. They agree with the
-  scale's table of reference ratios and with its inverse functions, which were written the same way,
-  so compare src/its90.stet with the text before issuing certificates.
-- **What is "the stated tolerance"?** SPEC.md states none. It is 0.005 mK here, so a point's own
-  ratio converts to that point's temperature in all five decimals.
-- **Does the water point have to be recorded?** Its ratio is 1 by definition, but every subrange
-  requires it. So it does, and only the ratio 1 is accepted for it.
-- **Where does a subrange end?** SPEC.md says at its lowest and highest points, so those that ITS-90
-  starts at 0 °C start at 0.01 °C here. The neon subrange is fitted to the hydrogen point too, but
-  converts only down to the neon point, as in ITS-90.
-- **What about the points near 17 K and 20.3 K?** ITS-90 lets their temperatures vary a little. Here
-  they are 17.035 K and 20.27 K, so a technician has to correct each ratio to that temperature.
-- **Who is a customer?** SPEC.md doesn't say. Anyone may join, and sees nothing until staff assign a
-  thermometer to them. One address may make about 600 accounts an hour, and none can be removed or
-  have a forgotten password reset. The alternative is for staff to invite each customer.
+- **Are the scale's constants right?** They were written without the published text at hand, and
+  haven't been compared with it. They agree with the scale's table of reference ratios and with its
+  inverse functions, which were written the same way, so compare src/its90.stet with the text before
+  issuing certificates.
 - **May a certificate be removed?** SPEC.md only has them attached. Here any technician can remove one
   for good, and the log says from which thermometer, but not which certificate. The alternative is to
   keep it, and hide it from the customer.
@@ -39,9 +25,17 @@
 7. Only staff change the lab's records, and no customer sees another's thermometer.
 
 ## Other rules
-- A subrange is `inconsistent`, and converts nothing, if its ratios don't rise with temperature, if
-  its curve turns back between its ends or very nearly does, or if it misses one of its points.
-  The readings are still recorded.
+- The scale is ITS-90, with its fixed points, subranges and deviation functions.
+- The tolerance is 0.005 mK, so a point's own ratio converts to that point's temperature in all five
+  decimals.
+- The water point has to be recorded, since every subrange requires it. Only the ratio 1 is accepted.
+- A subrange ends at its lowest and highest points, so those that ITS-90 starts at 0 °C start at
+  0.01 °C. The neon subrange is fitted to the hydrogen point too, but converts only down to neon's.
+- The points near 17 K and 20.3 K are 17.035 K and 20.27 K, so a technician has to correct each ratio
+  to that temperature.
+- A complete subrange is `inconsistent`, and converts nothing, if its ratios don't rise with
+  temperature, if its curve turns back between its ends or very nearly does, or if it misses one of
+  its points. The readings are still recorded.
 - A ratio is any finite number above 0. A ratio just past an end point's is refused, even if its
   temperature would round to that point's.
 - A query's unknown names are ignored, so a conversion with `subrange` misspelled names none. A `from`
@@ -57,4 +51,5 @@
 - A certificate may be any file that isn't empty, and its name and media type have up to 255 bytes
   each. A thermometer's certificates may total 1 GiB, and an upload may take 30 minutes, but ends
   after a minute's silence.
+- One address may make about 600 accounts an hour.
 - An admin comes only from the settings `ADMIN_NAME` and `ADMIN_PASSWORD`.

@@ -31,7 +31,9 @@ The conversion's reply is:
 ## Routes
 
 Anyone may join, as a customer. Staff are the admin and the technicians whom an admin appoints. They
-see every thermometer, and a customer sees those that staff have assigned to their id.
+see every thermometer, and a customer sees those that staff have assigned to their id. No account
+is ever removed or reset. A customer who forgets their password joins again, under another name, and
+staff reassign their thermometers.
 
 | Route | Who | What it does |
 |-|-|-|
