@@ -2,16 +2,20 @@
 import json
 import tasks
 import server/access_test { Customer }
+import server/http { Request, Response, Staff }
+import server/private_rows { Private }
 import server/request_search
 import server/scenarios { Reply, TestClient, anonymous, as_user, kill, power_loss, start }
 import server/two_worlds
+import server/verbs { Verbs }
 import ./its90 { Kelvin }
 import ./model { Model }
-import ./subranges { Subrange }
+import ./state { Reading }
+import ./subranges { Measured, Subrange }
 
-fn with_server(scene: fn()) {
-  scenarios.run(main, settings: ["ADMIN_NAME=admin", "ADMIN_PASSWORD=admin password"], scene)
-}
+const admin_settings: [Str] = ["ADMIN_NAME=admin", "ADMIN_PASSWORD=admin password"]
+
+fn with_server(scene: fn()) { scenarios.run(main, settings: admin_settings, scene) }
 
 data Person { id: Text, token: Text, client: TestClient }
 
@@ -475,6 +479,97 @@ test "a refused conversion says why" with scenarios {
     ] {
       expect staff.get("{url}?{query}").status() == 400
     }
+  })
+}
+
+// Returns the revision, the subrange and the temperature.
+fn converted(client: TestClient, path: Str, ratio: Str) -> Text {
+  reply = client.get("{path}/temperature?ratio={ratio}")
+  "{reply.int_at("revision")} {reply.text_at("subrange")} {reply.json_at("kelvin")}"
+}
+
+test "a mistyped ratio is refused, and changes nothing" with scenarios {
+  with_server(() => {
+    staff = log_in("admin")
+    path = zinc_thermometer(staff, sign_up("ann"))
+    for (point, ratio) in [
+      ("gallium", "11.1812"),
+      ("tin", "48.2613"),  // ohms
+      ("tin", "1.8296"),
+      ("tin", "1.6097"),  // indium's
+    ] {
+      expect is_refused(record(staff, path, point, ratio), 422, "implausible")
+    }
+
+    expect staff.get("{path}/readings").int_at("items.size") == 3
+    expect converted(staff, path, "1.5") == "3 water_zinc 401.02002"
+    expect record(staff, path, "gallium", "1.11812").int_at("revision") == 4
+    expect converted(staff, path, "1.1") == "4 water_gallium 298.33254"
+  })
+}
+
+// This stands for the releases that had no bound on a ratio. Its one route saves any reading.
+fn unbounded_main() {
+  with saved_state.Store = database.open() {
+    http.serve(
+      "127.0.0.1",
+      8090,
+      http.Config { staff_role: Role.technician.level },
+      sign_in,
+      http.coded_errors,
+      router => router.write("POST /thermometers/:id/readings", record_unbounded),
+      store: database.upkeep(),
+    )
+  }
+}
+
+fn record_unbounded(caller: Staff<Text>, request: Request, id: Str, sent: Measured) -> Response {
+  database.write(request, caller, (state, tx) => {
+    reading = Reading {
+      point: sent.point,
+      ratio: sent.ratio,
+      recorded_by: tx.user_id,
+      recorded_at: tx.now,
+    }
+
+    state.readings.insert((id, state.revision(id) + 1), Private(id, reading))
+    http.empty(201)
+  })
+}
+
+fn either_main() -> u8 {
+  if Env.get("RELEASE") != "unbounded" { return main() }
+  unbounded_main() catch _ { return 1 }
+  0
+}
+
+test "a mistyped ratio that an earlier release saved is listed, and never fitted" with scenarios {
+  scenarios.run(either_main, settings: admin_settings, () => {
+    staff = log_in("admin")
+    path = zinc_thermometer(staff, sign_up("ann"))
+    kill()
+    start(["RELEASE=unbounded"])
+    expect record(staff, path, "gallium", "11.1812").status() == 201
+    kill()
+    start(["RELEASE=current"])
+
+    fits = staff.get("{path}/fits")
+    expect fits.text_at("subranges.water_gallium.status") == "inconsistent"
+    expect fits.text_at("subranges.mercury_gallium.status") == "incomplete"
+    expect fits.text_at("subranges.water_zinc.status") == "fitted"
+    expect converted(staff, path, "1.5") == "4 water_zinc 401.02002"
+    by_gallium = "{path}/temperature?ratio=1.5&subrange=water_gallium"
+    expect is_refused(staff.get(by_gallium), 422, "inconsistent")
+    expect staff.get("{path}/readings").int_at("items.size") == 4
+
+    if each(false, true) {
+      expect staff.delete("{path}/points/gallium").int_at("revision") == 5
+      expect is_refused(staff.get(by_gallium), 422, "incomplete")
+    }
+
+    expect record(staff, path, "gallium", "1.11812").status() == 201
+    expect staff.get("{path}/fits").text_at("subranges.water_gallium.status") == "fitted"
+    expect staff.get("{path}/readings").json_at("items.3.ratio") == "11.1812"
   })
 }
 
