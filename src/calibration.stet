@@ -76,6 +76,13 @@ pub fn Calibration.convert(self, ratio: Ratio, wanted: Subrange?) -> Conversion 
       and result.subrange.lowest.kelvin <= result.kelvin <= result.subrange.highest.kelvin
   }
 
+  // No temperature rests on an implausible ratio.
+  claim if succeeds {
+    every point in required_points(result.subrange) {
+      @snapshot.ratios.get(point) is some(measured) and its90.is_plausible(point, measured)
+    }
+  }
+
   // Nothing is extrapolated: the thermometer was measured on both sides of this ratio.
   claim if succeeds {
     @snapshot.ratios.get(result.subrange.lowest) is some(low)

@@ -86,6 +86,30 @@ test "however wrong a reading is, a fit converts all between its ends, in order"
   expect kelvins.is_sorted()
 }
 
+// This doesn't use the lab's bound. It asks how much harm a slip can do.
+test "however wrong one reading is, no temperature is out by a tenth of its distance from water's" {
+  subrange = each(Subrange.all)
+  point = each(required_points(subrange).filter(point => point is not :water))
+  thermometer = Model { subrange }
+  var ratios = thermometer.ratios()
+  (low, high) = (subrange.lowest.kelvin.units, subrange.highest.kelvin.units)
+  right = ratios[point]
+
+  // A misplaced point, ohms, the ratio of another point, and each error from 0.1% to 10%.
+  slips = [right * 10.0, right / 10.0, right * 25.5]
+    + model.all_ratios().values().map(ratio => F64(ratio))
+    + List.filled_by(201, i => right * (0.9 + F64(i) / 1000.0))
+  for slip in slips {
+    ratios[point] = slip
+    calibration = calibrated(ratios)
+    for sevenths in 0..=7 {
+      kelvin = Kelvin.units(low + (high - low) * sevenths / 7)
+      found = calibration.convert(thermometer.ratio(kelvin), subrange) catch _ { continue }
+      expect (found.kelvin - kelvin).abs().units * 10 <= (kelvin - 273.16).abs().units
+    }
+  }
+}
+
 test "with no subrange named, the narrowest one that's fitted and covers the ratio is used" {
   var ratios = model.all_ratios()
   expect calibrated(ratios).convert(1.05, none).subrange is :water_gallium

@@ -21,6 +21,8 @@ pub type Fit {
 }
   // It has exactly the points that its subrange requires.
   claim @measured.map(each => each.point) == required_points(@subrange)
+  // None of their ratios is implausible.
+  claim every each in @measured { its90.is_plausible(each.point, each.ratio) }
   // Their ratios rise with temperature.
   claim every i in 1..@measured.size { @measured[i - 1].ratio < @measured[i].ratio }
   // It gives back the temperature of each one.

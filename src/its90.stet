@@ -59,6 +59,23 @@ const units_per_kelvin = 100_000.0
 // The ratio that the ideal thermometer has at this temperature.
 pub fn reference_ratio(kelvin: Kelvin) -> F64 { reference(F64(kelvin.units) / units_per_kelvin) }
 
+// The lab's bound on how far a ratio may be from the ideal thermometer's, as a share of how far
+// that one is from 1. Industrial sensors are about 2% from ideal.
+const plausible_share = 0.03
+
+// The lowest and highest plausible ratios at a point. At the coldest, the lowest is below 0.
+pub fn plausible_range(point: Point) -> (F64, F64) {
+  // The reference function is a few parts in a billion from 1 at the water point.
+  ideal = if point is :water { 1.0 } else { reference_ratio(point.kelvin) }
+  margin = plausible_share * (ideal - 1.0).abs()
+  (ideal - margin, ideal + margin)
+}
+
+pub fn is_plausible(point: Point, ratio: Ratio) -> Bool {
+  (low, high) = plausible_range(point)
+  low <= ratio <= high
+}
+
 // The lowest reference ratio whose temperature rounds to `Kelvin.units(units)`.
 fn lowest_ratio_at(units: Int) -> F64 { reference((F64(units) - 0.5) / units_per_kelvin) }
 

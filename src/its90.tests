@@ -44,6 +44,16 @@ test "the reference function gives the scale's table, to its eight decimals" {
   expect (reference_ratio(point.kelvin) - published_ratio(point)).abs() <= 0.5e-8
 }
 
+test "a ratio is plausible up to 3% of the way from the table's ratio to 1, on either side" {
+  (point, side) = (each(Point.all.filter(point => point is not :water)), each(1.0, -1.0))
+  ideal = published_ratio(point)
+  margin = 0.03 * (ideal - 1.0).abs()
+  expect is_plausible(point, Ratio.of(ideal + side * (margin - 1e-8)) else 1e-300)
+  if Ratio.of(ideal + side * (margin + 1e-8)) is some(past) { expect not is_plausible(point, past) }
+}
+
+expect plausible_range(:water) == (1.0, 1.0)
+
 test "the reference function agrees with the scale's inverse functions" {
   for tenths in 139..=12_349 {
     t = F64(tenths) / 10.0

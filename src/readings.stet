@@ -60,6 +60,14 @@ fn append(edit state: State, tx: Tx, id: Str, point: Point, ratio: Ratio?) -> Re
     )
   }
 
+  // Staff can record every plausible ratio and no other, and a refusal saves nothing.
+  claim succeeds
+    == (tx.role >= 1
+      and (old state).thermometers.row(id) is not none
+      and if ratio is some(new) { its90.is_plausible(point, new) } else { true })
+
+  claim if fails { identical(state, old state) }
+
   owner = access.to_add_records(state, tx, id)
   revision = state.revision(id) + 1
   reading = Reading { point, ratio, recorded_by: tx.user_id, recorded_at: tx.now }
