@@ -1,12 +1,6 @@
 # Notes
 
 ## Open questions
-- **How far from the ideal thermometer's may a ratio be?** SPEC.md sets no bound, and has every
-  complete subrange fitted, so a typo can give a wrong temperature that looks right. With tin at
-  1.8926 and zinc at 2.5686, the ratio 1.5 is 401.02 K. Record 11.1812 for gallium's 1.11812, and it's
-  274.61 K, since `water_gallium` is now the narrowest subrange that covers it. Resistances in ohms
-  can get fitted too. A bound for each point, which the lab would have to choose, would refuse those.
-  Until then, name the subrange in a conversion, and look at its coefficients.
 - **Are the scale's constants right?** They were written without the published text at hand, and
   haven't been compared with it. They agree with the scale's table of reference ratios and with its
   inverse functions, which were written the same way, so compare src/its90.stet with the text before
@@ -23,21 +17,25 @@
 5. Once a reading is recorded, I never get a coefficient or a temperature from an earlier fit.
 6. A recorded reading is never changed or lost.
 7. Only staff change the lab's records, and no customer sees another's thermometer.
+8. I never get a coefficient or a temperature that rests on an implausible ratio, whenever it was
+   recorded.
 
 ## Other rules
 - The scale is ITS-90, with its fixed points, subranges and deviation functions.
 - The tolerance is 0.005 mK, so a point's own ratio converts to that point's temperature in all five
   decimals.
-- The water point has to be recorded, since every subrange requires it. Only the ratio 1 is accepted.
+- The water point has to be recorded, since every subrange requires it.
 - A subrange ends at its lowest and highest points, so those that ITS-90 starts at 0 °C start at
   0.01 °C. The neon subrange is fitted to the hydrogen point too, but converts only down to neon's.
 - The points near 17 K and 20.3 K are 17.035 K and 20.27 K, so a technician has to correct each ratio
   to that temperature.
-- A complete subrange is `inconsistent`, and converts nothing, if its ratios don't rise with
-  temperature, if its curve turns back between its ends or very nearly does, or if it misses one of
-  its points. The readings are still recorded.
-- A ratio is any finite number above 0. A ratio just past an end point's is refused, even if its
-  temperature would round to that point's.
+- A complete subrange with plausible ratios is still `inconsistent`, and converts nothing, if they
+  don't rise with temperature, if its curve turns back between its ends or very nearly does, or if it
+  misses one of its points. The readings are still recorded.
+- A ratio that isn't a finite number above 0 gets 400, and so does any but 1 at the water point. Those
+  refusals, and a 401, 403 or 404, come before `implausible`.
+- A conversion of a ratio just past an end point's is refused, even if its temperature would round to
+  that point's.
 - A query's unknown names are ignored, so a conversion with `subrange` misspelled names none. A `from`
   that isn't one of that list's cursors gets the first page.
 - Temperatures are rounded to five decimals. Coefficients aren't rounded.

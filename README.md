@@ -64,6 +64,30 @@ The rest are under `/thermometers/:id`.
 A list has `items` and `next`, and takes `limit` and `from` (the last page's `next`). Fits and
 conversions give the `revision` that they rest on, which is the number of the latest reading.
 
+A ratio W at a point is plausible if |W − Wr| is at most 3% of |Wr − 1|, where Wr is the ideal
+thermometer's ratio there. Industrial sensors are about 2% from ideal, so they pass. A reading that
+isn't plausible is refused with 422 `implausible`, and isn't recorded. If an earlier release saved one,
+it's still listed, and while it's the latest at its point, each complete subrange that requires the
+point is `inconsistent`. **A slip inside the bound, such as 1.8962 for tin's 1.8926, can't be told from
+a true reading, and is still fitted.** These ranges are rounded inward to five decimals.
+
+| Point | Plausible ratios |
+|-|-|
+| `hydrogen` | above 0, up to 0.03115 |
+| `hydrogen_17k` | above 0, up to 0.03222 |
+| `hydrogen_20k` | above 0, up to 0.03410 |
+| `neon` | above 0, up to 0.03819 |
+| `oxygen` | 0.06447 to 0.11896 |
+| `argon` | 0.19234 to 0.23938 |
+| `mercury` | 0.83947 to 0.84881 |
+| `water` | exactly 1 |
+| `gallium` | 1.11460 to 1.12168 |
+| `indium` | 1.59151 to 1.62809 |
+| `tin` | 1.86602 to 1.91958 |
+| `zinc` | 2.52185 to 2.61598 |
+| `aluminum` | 3.30473 to 3.44728 |
+| `silver` | 4.18783 to 4.38501 |
+
 A conversion that names no subrange uses the first fitted one below that covers the ratio. A refusal
 is a 422, whose `error` is `incomplete`, `inconsistent`, `out_of_range` or `no_subrange`.
 
@@ -86,6 +110,8 @@ is a 422, whose `error` is `incomplete`, `inconsistent`, `out_of_range` or `no_s
 Proved:
 - A conversion succeeds only if its subrange has a ratio at every required point. Its result lies
   between that subrange's lowest and highest points, and its ratio between the two measured there.
+- No fit or temperature rests on an implausible ratio, whenever it was recorded. The function that
+  records a reading for staff takes every plausible ratio, and saves nothing for any other.
 - A ratio that a subrange covers is accepted, and gets the temperature on that subrange's curve. A
   subrange covers it if it's fitted, and both the ratio and that temperature are between its ends.
   With no subrange named, the first that covers it is used. A refusal has the true reason.
@@ -104,24 +130,27 @@ Proved:
 
 Where the proofs stop:
 - They trust the server library's sign-in and store, and the cache to give back what was put in it.
-- They take the subranges' table, the reference function and the formula for a curve as written.
+- They take the subranges' table, the reference function, the plausible ranges and the formula for a
+  curve as written.
 - They don't say that any readings are fitted. Code that called them all `inconsistent` would pass.
-- They take each reading as true. A mistyped ratio that gives a possible curve is fitted and used, even
-  if the other readings contradict it. NOTES.md has an example.
+- They take each plausible reading as true. If it gives a possible curve, it's fitted and used, even if
+  the other readings contradict it.
 - They end at the values that a handler works with, before its JSON or its error's code is written.
 - The proof of the 404 covers the look-ups that src/privacy.stet lists, and trusts each route to pass
   the real caller. It says nothing of how long a reply takes.
 - They cover the calls that return, and don't rule out a panic, which fails that one request.
 
 Checked at run time:
-- A fit is kept only if its ratios rise, and each converts back to its point's five decimals. It's
-  proved that no fit skips those checks, and that one which passes is within the stated 0.005 mK.
+- A fit is kept only if its ratios are plausible and rise, and each converts back to its point's five
+  decimals. It's proved that no fit skips those checks, and that one which passes is within the stated
+  0.005 mK.
 - A fit is kept only if its curve rises at each of 500 steps, by more than half as much as at the
   steps beside it. That such a curve never turns back inside a step is only tested.
 - A fit from the cache is used only if it was made from the revision and ratios that were just read.
 
 Only tested:
 - The scale's constants, and each subrange's points and terms. NOTES.md has a caution about them.
+- Each point's plausible range, and the message that gives it.
 - That good readings are fitted, with the right coefficients and the right temperatures between the
   points, and that the replies show those numbers and the right refusals.
 - That an accepted reading is saved, and counts at once, also while several technicians record.

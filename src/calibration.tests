@@ -39,14 +39,17 @@ test "a subrange converts its own points, and nothing past its ends" {
 }
 
 test "a ratio far outside the points is refused, though the curve comes back between them" {
-  // With these, W - deviation(W) is 1.5 near W = 1.5, and again near W = 18.
+  // With these, W - deviation(W) is 1.5 near W = 1.5, and again near W = 56.6.
   calibration = calibrated(Map.of_pairs([
     (Point.water, Ratio(1.0)),
-    (Point.tin, Ratio(1.9432)),
-    (Point.zinc, Ratio(2.7405)),
+    (Point.tin, Ratio(1.9073)),
+    (Point.zinc, Ratio(2.6151)),
   ]))
   expect calibration.convert(1.5, :water_zinc).kelvin > 273.16
-  expect calibration.convert(18.0, :water_zinc) fails :out_of_range
+  :fitted(fit) = calibration.outcome(:water_zinc) else panic("those ratios are plausible")
+  (a, b) = (fit.coefficients[0].value, fit.coefficients[1].value)
+  expect 1.0 < 56.6 - a * 55.6 - b * 55.6 * 55.6 < 2.5
+  expect calibration.convert(56.6, :water_zinc) fails :out_of_range
 }
 
 test "a curve that turns back just before its last point isn't fitted" {

@@ -131,12 +131,16 @@ fn fit_to(subrange: Subrange, own: [Ratio?]) -> Outcome {
   }
 
   if not missing.is_empty() { return :incomplete(missing) }
-  coefficients = solve(subrange, measured) else return :inconsistent
-  if not measured.all(each => temperature(coefficients, each.ratio) == each.point.kelvin) {
-    return :inconsistent
-  }
 
+  // A new reading can't be implausible, but one that an earlier release saved can.
+  if not measured.all(each => its90.is_plausible(each.point, each.ratio)) { return :inconsistent }
+  coefficients = solve(subrange, measured) else return :inconsistent
+  if not gives_back(coefficients, measured) { return :inconsistent }
   :fitted(Fit { subrange, measured, coefficients })
+}
+
+fn gives_back(coefficients: [Coefficient], measured: [Measured]) -> Bool {
+  measured.all(each => temperature(coefficients, each.ratio) == each.point.kelvin)
 }
 
 // Returns the coefficients that go through every point, unless the curve would be impossible.

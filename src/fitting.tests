@@ -69,6 +69,33 @@ test "ratios that no thermometer could have aren't fitted" {
   expect fit(:water_zinc, zinc_ratios(1e200, 1e300)) is :inconsistent
 }
 
+test "a curve that doesn't rise all the way is turned down, plausible or not" {
+  // The last one peaks near W = 3.598, just before its zinc point.
+  (tin, zinc) =
+    each((2.5686, 1.8926), (1.8926, 1.8926), (1.0, 2.5686), (1.8926, 25.686), (1.8926, 3.602))
+  measured = zinc_ratios(tin, zinc).map((point, ratio) => Measured { point, ratio })
+  expect solve(:water_zinc, measured) is none
+}
+
+test "plausible ratios aren't fitted if they're out of order" {
+  var ratios = model.all_ratios()
+  ratios[:hydrogen] = each(ratios[:neon], 0.0311)
+  expect its90.is_plausible(:hydrogen, ratios[:hydrogen])
+  expect fit(each(Subrange.neon_water, :hydrogen_water), ratios) is :inconsistent
+}
+
+test "an implausible ratio spoils each complete subrange that requires it, and no other" {
+  (subrange, point) = (each(Subrange.all), each(Point.all))
+  (low, high) = its90.plausible_range(point)
+  var ratios = model.all_ratios()
+  ratios[point] = Ratio.of(each(low - 1e-9, high + 1e-9)) else return
+  if required_points(subrange).has(point) {
+    expect fit(subrange, ratios) is :inconsistent
+  } else {
+    expect fit(subrange, ratios) == :fitted(fitted(subrange, model.all_ratios()))
+  }
+}
+
 test "no ratio makes a fit panic" (subrange: Subrange, changes: List<(Point, Ratio)>) {
   var ratios = model.all_ratios()
   for (point, ratio) in changes { ratios[point] = ratio }
@@ -84,6 +111,7 @@ fn miss_kelvin(a: F64, measured: Measured) -> F64 {
 }
 
 // With a huge ratio the curve still rises, but rounding makes it miss its point by more and more.
+// `fit` turns those down as implausible before it looks, so this calls its check of the points.
 test "a fit is kept if it's within the stated tolerance of its points, and otherwise turned down" {
   var worst_kept = 0.0, best_refused = F64.infinity()
   for subrange in [Subrange.water_gallium, :water_indium] {
@@ -92,10 +120,10 @@ test "a fit is kept if it's within the stated tolerance of its points, and other
       top = Measured { point: subrange.highest, ratio: 1.5 * F64(1 << doublings) }
       coefficients = solve(subrange, [water, top]) else panic("the curve rises")
       miss = miss_kelvin(coefficients[0].value, top)
-      match fit(subrange, Map.of([water, top], each => (each.point, each.ratio))) {
-        :fitted(_) => worst_kept = max(worst_kept, miss)
-        :inconsistent => best_refused = min(best_refused, miss)
-        :incomplete(_) => panic("both points were measured")
+      if gives_back(coefficients, [water, top]) {
+        worst_kept = max(worst_kept, miss)
+      } else {
+        best_refused = min(best_refused, miss)
       }
     }
   }

@@ -1,4 +1,5 @@
 // The routes that record, withdraw and list a thermometer's fixed-point readings.
+import error
 import json { Json }
 import server/http { Created, Reply, Request, Response, SignedIn, Staff }
 import server/private_rows { Private }
@@ -69,10 +70,27 @@ fn append(edit state: State, tx: Tx, id: Str, point: Point, ratio: Ratio?) -> Re
   claim if fails { identical(state, old state) }
 
   owner = access.to_add_records(state, tx, id)
+  if ratio is some(new) and not its90.is_plausible(point, new) { fail implausible(point) }
   revision = state.revision(id) + 1
   reading = Reading { point, ratio, recorded_by: tx.user_id, recorded_at: tx.now }
   state.readings.insert((id, revision), Private(owner, reading))
   reply_for(revision, reading)
+}
+
+type ShownRatio = Decimal(5)
+
+// The range is rounded inward, so that both of the ends that it shows would be accepted.
+fn implausible(point: Point) -> error.Error {
+  (low, high) = its90.plausible_range(point)
+  lowest = ShownRatio.from_float(low, :ceiling) else panic("a range's ends are small")
+  highest = ShownRatio.from_float(high, :floor) else panic("a range's ends are small")
+  range: error.Sentence = if low > 0.0 {
+    "from {lowest} to {highest}"
+  } else {
+    "above 0 and up to {highest}"
+  }
+
+  error.new(422, "a plausible ratio at {point} is {range}", code: "implausible")
 }
 
 fn list(caller: SignedIn<Text>, request: Request, id: Str, wanted: Wanted) -> Page<ReadingReply> {
