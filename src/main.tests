@@ -818,6 +818,24 @@ test "a thermometer that's given to another customer takes its records with it" 
   })
 }
 
+test "correcting a serial keeps the customer, and a null makes it the lab's own" with scenarios {
+  with_server(() => {
+    (staff, ann) = (log_in("admin"), sign_up("ann"))
+    path = register(staff, ann)
+    corrected = staff.put(path, `{"serial":"S-2"}`)
+    expect ann.client.get(path).status() == 200
+    expect corrected.text_at("serial") == "S-2" and corrected.text_at("customer") == ann.id
+
+    expect staff.put(path, `{"customer":null}`).status() == 400
+    expect staff.put("/thermometers/none", `{"serial":"S-2"}`).status() == 404
+
+    expect staff.put(path, `{"serial":"S-2","customer":null}`).json_at("customer") == "null"
+    expect ann.client.get(path).status() == 404
+    expect staff.put(path, `{"serial":"S-3"}`).json_at("customer") == "null"
+    expect ann.client.get(path).status() == 404 and staff.get(path).text_at("serial") == "S-3"
+  })
+}
+
 test "staff remove a certificate that was attached by mistake" with scenarios {
   with_server(() => {
     (staff, ann) = (log_in("admin"), sign_up("ann"))
