@@ -836,6 +836,75 @@ test "correcting a serial keeps the customer, and a null makes it the lab's own"
   })
 }
 
+// What a PUT says about the customer.
+type Naming = left_out | null | ann | bo | nobody
+
+type Write =
+  | put(Which, Naming)
+  | add_thermometer
+  | add_reading(Which)
+  | withdraw_point(Which)
+  | add_and_remove_certificate(Which)
+  | appoint_and_dismiss_ann
+
+type Writes = List<Write> where it.size <= 12
+
+test "after any writes, a thermometer's customer is the last that was given for it" (writes: Writes)
+    with scenarios {
+  set_time_limit(2m)
+  with_server(() => {
+    (staff, ann, bo) = (log_in("admin"), sign_up("ann"), sign_up("bo"))
+    paths = Which.all.map(_ => register(staff, ann))
+    var customers = Which.all.map(_ => json.quote(ann.id))
+    for i, write in writes {
+      reply = match write {
+        :put(which, naming) => {
+          given: Text? = match naming {
+            :left_out => none
+            :null => "null"
+            :ann => json.quote(ann.id)
+            :bo => json.quote(bo.id)
+            :nobody => `""`
+          }
+
+          var body: Text = "\"serial\":\"S-{i}\""
+          if given is some(customer) {
+            body.add(",\"customer\":{customer}")
+            if naming is not :nobody { customers[Int(which)] = customer }
+          }
+
+          staff.put(paths[Int(which)], "\{{body}}")
+        }
+        :add_thermometer => staff.post("/thermometers", details("S-1", bo.id))
+        :add_reading(which) => record(staff, paths[Int(which)], "tin", "1.8926")
+        :withdraw_point(which) => staff.delete("{paths[Int(which)]}/points/tin")
+        :add_and_remove_certificate(which) => {
+          path = paths[Int(which)]
+          staff.delete("{path}/certificates/{attach(staff, path).text_at("id")}")
+        }
+        :appoint_and_dismiss_ann => {
+          _ = staff.put("/members/{ann.id}/role", `{"role":"technician"}`)
+          staff.put("/members/{ann.id}/role", `{"role":"customer"}`)
+        }
+      }
+
+      expect if write is :put(_, :nobody) { reply.status() == 422 } else { reply.status() < 300 }
+      expect paths.map(path => staff.get(path).json_at("customer")) == customers
+    }
+  })
+}
+
+test "a serial that's corrected during a change of customer doesn't undo it" with scenarios {
+  with_server(() => {
+    (staff, ann, bo) = (log_in("admin"), sign_up("ann"), sign_up("bo"))
+    path = register(staff, ann)
+    bodies: List<Text> = [`{"serial":"S-2"}`, details("S-3", bo.id), `{"serial":"S-4"}`]
+    replies = simulate(only: [], () => tasks.map_index(3, i => staff.put(path, bodies[i])))
+    expect replies.all(reply => reply.status() == 200)
+    expect staff.get(path).json_at("customer") == json.quote(bo.id)
+  })
+}
+
 test "staff remove a certificate that was attached by mistake" with scenarios {
   with_server(() => {
     (staff, ann) = (log_in("admin"), sign_up("ann"))
