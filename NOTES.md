@@ -19,6 +19,7 @@
 7. Only staff change the lab's records, and no customer sees another's thermometer.
 8. I never get a coefficient or a temperature that rests on an implausible ratio, whenever it was
    recorded.
+9. A thermometer's customer changes only by a request that gives `customer`.
 
 ## Other rules
 - The scale is ITS-90, with its fixed points, subranges and deviation functions.
@@ -43,7 +44,6 @@
 - A thermometer is never removed, and two may share a serial, which has up to 200 bytes.
 - A thermometer with no customer is the lab's own. One that's given to another customer takes all of
   its readings and certificates along, and the old customer's next request is refused.
-- A `PUT` that gives only a serial makes the thermometer the lab's own.
 - A download that's under way is cut off within 30 s if its reader may no longer see the certificate,
   or if that's removed.
 - A certificate may be any file that isn't empty, and its name and media type have up to 255 bytes

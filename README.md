@@ -50,7 +50,7 @@ The rest are under `/thermometers/:id`.
 | Route | Who | What it does |
 |-|-|-|
 | `GET` | staff, its customer | Shows its serial and customer |
-| `PUT` | staff | Replaces both |
+| `PUT` | staff | Sets its `serial`, and its `customer` if that's given. A null makes it the lab's own |
 | `POST /readings` | staff | Records a `point` and its `ratio`. The latest at each point counts |
 | `DELETE /points/:point` | staff | Withdraws a point, by recording a reading with no ratio |
 | `GET /readings` | staff, its customer | Lists every reading, oldest first |
@@ -124,6 +124,7 @@ Proved:
   Each request reads those afresh, and a new reading is always later than the others.
 - A new reading has the point and the ratio that were sent, and goes under the thermometer named.
 - No route changes or removes a reading, and only staff change thermometers, readings or certificates.
+- A `PUT` changes no thermometer's customer but its own, and that only if it gives `customer`.
 - Only an admin can give a member a role, and never the admin's.
 - A saved thermometer, reading or certificate is opened only for staff or for its customer. Any other
   customer's look-up of it gets the same 404 as for a thermometer that doesn't exist.
@@ -154,6 +155,8 @@ Only tested:
 - That good readings are fitted, with the right coefficients and the right temperatures between the
   points, and that the replies show those numbers and the right refusals.
 - That an accepted reading is saved, and counts at once, also while several technicians record.
+- That a `customer` that's given is saved, that one left out is told from a null, and that the other
+  routes change no customer.
 - That no reply to another customer, including a list, changes when a thermometer is registered,
   measured or given a certificate.
 - That a download stops when its reader loses access, and otherwise goes on.

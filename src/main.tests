@@ -965,7 +965,7 @@ test "whatever changes, a download goes on only if its reader could start it aga
       reply = match change {
         :rename => admin.put(path, details("S-2", ann.id))
         :give_away => admin.put(path, details("S-1", bo.id))
-        :keep_for_lab => admin.put(path, `{"serial":"S-1"}`)
+        :keep_for_lab => admin.put(path, `{"serial":"S-1","customer":null}`)
         :remove => admin.delete(file)
         :remove_another => admin.delete("{path}/certificates/{another}")
         :dismiss => admin.put("/members/{tess.id}/role", `{"role":"customer"}`)

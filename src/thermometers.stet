@@ -19,6 +19,9 @@ pub fn add_routes(edit router: http.Router<Text>) {
 // `customer` is a member's id, or none for one of the lab's own thermometers.
 data Details is Json { serial: Serial, customer: Text? }
 
+// Here a `customer` that's left out is none, and keeps the present one. A null is `some(none)`.
+data Correction is Json { serial: Serial, customer: Text?? }
+
 pub data ThermometerReply { id: Text, serial: Text, customer: Text? }
 ThermometerReply is Json { writes_null = true }
 
@@ -45,14 +48,26 @@ fn register(caller: Staff<Text>, request: Request, details: Details) -> Response
   })
 }
 
-fn correct(caller: Staff<Text>, request: Request, id: Str, details: Details) -> Response {
+fn correct(caller: Staff<Text>, request: Request, id: Str, correction: Correction) -> Response {
+  claim before apply(_, _, to, applied) { to == id and applied == correction }
+
   database.write(request, caller, (state, tx) => {
-    if not state.thermometers.has(id) { fail error.not_found() }
-    owner = owner_for(details.customer, tx)
-    row = Thermometer { serial: details.serial }
-    state.thermometers.put(id, Private(owner, row))
-    http.json_of(200, reply_for(id, row, owner))
+    http.json_of(200, apply(edit state, tx, id, correction))
   })
+}
+
+fn apply(edit state: State, tx: Tx, id: Str, correction: Correction) -> ThermometerReply {
+  // No customer changes, unless it's this thermometer's and the correction gives one.
+  claim every each: Text {
+    (each == id and correction.customer is not none)
+      or state.thermometers.row(each)?.owner == (old state).thermometers.row(each)?.owner
+  }
+
+  present = error.found(state.thermometers.get(id))
+  owner = if correction.customer is some(given) { owner_for(given, tx) } else { present.owner }
+  row = Thermometer { serial: correction.serial }
+  state.thermometers.put(id, Private(owner, row))
+  reply_for(id, row, owner)
 }
 
 pub fn describe(state: State, caller: SignedIn<Text>, id: Str) -> ThermometerReply {
