@@ -491,6 +491,20 @@ test "a refused conversion says why" with scenarios {
   })
 }
 
+fn refuses_name(reply: Reply, name: Str) -> Bool {
+  is_refused(reply, 400, "unknown_name") and reply.text_at("field") == name
+}
+
+test "a conversion with a misspelled subrange is refused" with scenarios {
+  with_server(() => {
+    staff = log_in("admin")
+    url = "{zinc_thermometer(staff, sign_up("ann"))}/temperature"
+    expect refuses_name(staff.get("{url}?ratio=1.5&subrang=water_tin"), "subrang")
+    expect refuses_name(staff.get("{url}?ratio=1.5&Subrange=water_zinc"), "Subrange")
+    expect is_refused(staff.get("{url}?ratio=1.5&subrange=water_tin"), 422, "incomplete")
+  })
+}
+
 // Returns the revision, the subrange and the temperature.
 fn converted(client: TestClient, path: Str, ratio: Str) -> Text {
   reply = client.get("{path}/temperature?ratio={ratio}")
