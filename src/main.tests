@@ -505,6 +505,52 @@ test "a conversion with a misspelled subrange is refused" with scenarios {
   })
 }
 
+type QueryName = Text where it.size <= 40 and it != "ratio" and it != "subrange"
+
+// Wherever the name stands, and whether or not the rest of the query is right.
+fn expect_name_refused(client: TestClient, url: Str, name: Str) {
+  odd = name.percent_encode()
+  for query in [
+    "ratio=1.5&{odd}=water_tin",
+    "{odd}=&ratio=1.5",
+    "ratio=1.5&{odd}=1&subrange=water_zinc",
+    "{odd}=1.5",
+    "ratio=0&subrange=zinc&{odd}=1",
+  ] {
+    expect refuses_name(client.get("{url}?{query}"), name)
+  }
+}
+
+test "a conversion refuses any name that it doesn't read, and says which" (name: QueryName)
+    with scenarios {
+  with_server(() => {
+    staff = log_in("admin")
+    expect_name_refused(staff, "{zinc_thermometer(staff, sign_up("ann"))}/temperature", name)
+  })
+}
+
+test "a name is known only if it's spelled exactly, and only a conversion minds" with scenarios {
+  with_server(() => {
+    staff = log_in("admin")
+    path = zinc_thermometer(staff, sign_up("ann"))
+    url = "{path}/temperature"
+    for name in ["ratoi", "RATIO", "subranges", "subrange[]", "subrange ", "ratio=1", "limit", ""] {
+      expect_name_refused(staff, url, name)
+    }
+
+    expect refuses_name(staff.get("{url}?ratio=1.5&water_tin"), "water_tin")
+    expect is_refused(staff.get("{url}?ratio=1.5&%73ubrange=water_tin"), 422, "incomplete")
+    expect staff.get("{url}?&ratio=1.5&").status() == 200
+    expect anonymous().get("{url}?ratio=1.5&subrang=water_tin").status() == 401
+
+    for other in ["/thermometers", path, "{path}/readings", "{path}/fits", "{path}/certificates"] {
+      expect staff.get("{other}?subrang=water_tin").status() == 200
+    }
+
+    expect attach(staff, path, name: "scan.pdf&subrang=water_tin").status() == 201
+  })
+}
+
 // Returns the revision, the subrange and the temperature.
 fn converted(client: TestClient, path: Str, ratio: Str) -> Text {
   reply = client.get("{path}/temperature?ratio={ratio}")
