@@ -37,8 +37,8 @@
   refusals, and a 401, 403 or 404, come before `implausible`.
 - A conversion of a ratio just past an end point's is refused, even if its temperature would round to
   that point's.
-- A query's unknown names are ignored, so a conversion with `subrange` misspelled names none. A `from`
-  that isn't one of that list's cursors gets the first page.
+- A conversion's unknown name is reported ahead of a bad value or a 404. Other routes ignore a query's
+  unknown names. A `from` that isn't one of that list's cursors gets the first page.
 - Temperatures are rounded to five decimals. Coefficients aren't rounded.
 - Withdrawing a point makes a new revision, even if the point had no reading.
 - A thermometer is never removed, and two may share a serial, which has up to 200 bytes.

@@ -89,7 +89,8 @@ a true reading, and is still fitted.** These ranges are rounded inward to five d
 | `silver` | 4.18783 to 4.38501 |
 
 A conversion that names no subrange uses the first fitted one below that covers the ratio. A refusal
-is a 422, whose `error` is `incomplete`, `inconsistent`, `out_of_range` or `no_subrange`.
+is a 422, whose `error` is `incomplete`, `inconsistent`, `out_of_range` or `no_subrange`. A query with
+any name but `ratio` and `subrange` gets 400 `unknown_name`, whose `field` is the first such name.
 
 | Subrange | Kelvin | Points, besides `water` | Deviation W − Wr |
 |-|-|-|-|
@@ -159,6 +160,7 @@ Only tested:
   routes change no customer.
 - That no reply to another customer, including a list, changes when a thermometer is registered,
   measured or given a certificate.
+- That a conversion with an unknown name in its query is refused.
 - That a download stops when its reader loses access, and otherwise goes on.
 - The limits on a serial, on a certificate's name, size and upload time, and on a thermometer's total
   of certificates. To try that total, test/run.stet needs a little over 1 GiB of disk.

@@ -1,6 +1,7 @@
 // The route that converts a thermometer's resistance ratio to a temperature.
 import error
 import json { Json }
+import url
 import server/http { Request, SignedIn }
 import server/verbs { Verbs }
 import ./calibration { Refusal }
@@ -9,7 +10,7 @@ import ./its90 { Kelvin, Point, Ratio }
 import ./subranges { Subrange }
 
 pub fn add_routes(edit router: http.Router<Text>) {
-  router.read("GET /thermometers/:id/temperature", convert)
+  router.read("GET /thermometers/:id/temperature", answer)
 }
 
 data Question { ratio: Ratio, subrange: Subrange? }
@@ -28,6 +29,30 @@ data TemperatureReply is Json {
 }
 
 fn to_celsius(kelvin: Kelvin) -> Celsius { Celsius.units((kelvin - 273.15).units) }
+
+// The names are checked before the question is read, so that a misspelled `ratio` is named too.
+fn answer(
+  caller: SignedIn<Text>,
+  request: Request,
+  id: Str,
+  question: http.Later<Question>,
+) -> TemperatureReply {
+  refuse_unknown_names(request)
+  convert(caller, request, id, question.read())
+}
+
+// The library would skip them, and a misspelled `subrange` would get an answer from another one.
+fn refuse_unknown_names(request: Request) {
+  (_, query) = request.target().cut('?')
+  for param in url.parse_query(query else "") {
+    if param.name != "ratio" and param.name != "subrange" {
+      fail error.with_field(
+        error.bad_request("isn't a known name", code: "unknown_name"),
+        param.name,
+      )
+    }
+  }
+}
 
 fn convert(
   caller: SignedIn<Text>,

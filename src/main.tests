@@ -491,8 +491,10 @@ test "a refused conversion says why" with scenarios {
   })
 }
 
+// An empty name, as in `?=1`, leaves the reply no field to give.
 fn refuses_name(reply: Reply, name: Str) -> Bool {
-  is_refused(reply, 400, "unknown_name") and reply.text_at("field") == name
+  is_refused(reply, 400, "unknown_name")
+    and json.parse(reply.body).at("field").opt_text() == if name == "" { none } else { some(name) }
 }
 
 test "a conversion with a misspelled subrange is refused" with scenarios {
