@@ -978,6 +978,30 @@ test "staff remove a certificate that was attached by mistake" with scenarios {
   })
 }
 
+fn appoint(admin: TestClient, name: Str) -> Person {
+  person = sign_up(name)
+  expect admin.put("/members/{person.id}/role", `{"role":"technician"}`).status() == 204
+  person
+}
+
+fn lines_with(since: scenarios.Checkpoint, texts: [Str]) -> Int {
+  since.log_lines().count(line => texts.all(text => line.contains(text)))
+}
+
+test "the log says which certificate was removed, from what and by whom" with scenarios {
+  with_server(() => {
+    tess = appoint(log_in("admin"), "tess")
+    path = register(tess.client, sign_up("ann"))
+    since = scenarios.checkpoint()
+    id = attach(tess.client, path, bytes: "hello").text_at("id")
+    sha256 = "2cf24dba5fb0a30e26e83b2ac5b9e29e1b161e5c1fa7425e73043362938b9824"
+    for status in [204, 404] {
+      expect tess.client.delete("{path}/certificates/{id}").status() == status
+      expect lines_with(since, [path.trim_prefix("/thermometers/"), id, tess.id, sha256]) == 1
+    }
+  })
+}
+
 // It's much more than a connection holds unread.
 const long_scan_size = 1 << 20
 
