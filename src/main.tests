@@ -1002,6 +1002,76 @@ test "the log says which certificate was removed, from what and by whom" with sc
   })
 }
 
+type Attempt =
+  | by_admin
+  | by_technician
+  | with_a_key  // The second of these is a repeat.
+  | by_customer
+  | under_another_thermometer
+  | on_a_full_disk
+
+type Attempts = List<(Which, Attempt)> where it.size <= 8
+
+test "after any attempts, the log has one line for each certificate that's gone, and no other" (
+  attempts: Attempts,
+) with scenarios {
+  set_time_limit(2m)
+  with_server(() => {
+    (admin, ann) = (enter("/login", "admin"), sign_up("ann"))
+    tess = appoint(admin.client, "tess")
+    (path, other) = (register(admin.client, ann), register(admin.client, ann))
+    since = scenarios.checkpoint()
+    attached = Which.all.map(which => attach(admin.client, path, bytes: which.name))
+    var removers = Map<Which, Text>()
+    for (which, attempt) in attempts {
+      id = attached[Int(which)].text_at("id")
+      file = "{path}/certificates/{id}"
+      _ = match attempt {
+        :by_admin => admin.client.delete(file)
+        :by_technician => tess.client.delete(file)
+        :with_a_key => tess.client.with_header("idempotency-key", "k").delete(file)
+        :by_customer => ann.client.delete(file)
+        :under_another_thermometer => tess.client.delete("{other}/certificates/{id}")
+        :on_a_full_disk => {
+          scenarios.set_disk_fault(:full)
+          reply = tess.client.delete(file)
+          scenarios.set_disk_fault(:ok)
+          reply
+        }
+      }
+
+      if ann.client.get(file).status() == 404 and not removers.has(which) {
+        removers[which] = if attempt is :by_admin { admin.id } else { tess.id }
+      }
+    }
+
+    for which in Which.all {
+      (id, sha256) = (attached[Int(which)].text_at("id"), attached[Int(which)].text_at("sha256"))
+      expect lines_with(since, [sha256]) == if removers.has(which) { 1 } else { 0 }
+      if removers.get(which) is some(remover) {
+        expect lines_with(since, [path.trim_prefix("/thermometers/"), id, remover, sha256]) == 1
+      }
+    }
+  })
+}
+
+test "of staff who remove a certificate at the same time, the log names the one who did"
+    with scenarios {
+  with_server(() => {
+    admin = enter("/login", "admin")
+    staff = [admin, appoint(admin.client, "tess"), appoint(admin.client, "tom")]
+    path = register(admin.client, sign_up("ann"))
+    attached = attach(admin.client, path)
+    (file, since) = ("{path}/certificates/{attached.text_at("id")}", scenarios.checkpoint())
+    replies = simulate(only: [], () => tasks.map_index(3, i => staff[i].client.delete(file)))
+    expect replies.map(reply => reply.status()).sorted() == [204, 404, 404]
+    for i, person in staff {
+      expect lines_with(since, [attached.text_at("sha256"), person.id])
+        == if replies[i].status() == 204 { 1 } else { 0 }
+    }
+  })
+}
+
 // It's much more than a connection holds unread.
 const long_scan_size = 1 << 20
 
