@@ -5,9 +5,9 @@
   haven't been compared with it. They agree with the scale's table of reference ratios and with its
   inverse functions, which were written the same way, so compare src/its90.stet with the text before
   issuing certificates.
-- **May a certificate be removed?** SPEC.md only has them attached. Here any technician can remove one
-  for good, and the log says from which thermometer, but not which certificate. The alternative is to
-  keep it, and hide it from the customer.
+- **Must the record of a removed certificate survive a crash?** Its line is logged just after the
+  removal is saved, so a crash or a disk failure at that moment can lose it. The log then has only the
+  attempt, with the member and the thermometer. The alternative is to save the record with the data.
 
 ## Rules that must always hold
 1. I never get a temperature from a subrange that lacks one of its required points.

@@ -59,10 +59,14 @@ The rest are under `/thermometers/:id`.
 | `POST /certificates?name=` | staff | Attaches the body, of up to 100 MiB |
 | `GET /certificates` | staff, its customer | Lists them |
 | `GET /certificates/:certificate` | staff, its customer | Downloads one |
-| `DELETE /certificates/:certificate` | staff | Removes one |
+| `DELETE /certificates/:certificate` | staff | Removes one for good, and logs it |
 
 A list has `items` and `next`, and takes `limit` and `from` (the last page's `next`). Fits and
 conversions give the `revision` that they rest on, which is the number of the latest reading.
+
+Each removal of a certificate leaves this line in the log, which is standard error:
+
+    certificate removed: CERTIFICATE_ID sha256 "HASH" thermometer THERMOMETER_ID by MEMBER_ID
 
 A ratio W at a point is plausible if |W − Wr| is at most 3% of |Wr − 1|, where Wr is the ideal
 thermometer's ratio there. Industrial sensors are about 2% from ideal, so they pass. A reading that
@@ -161,6 +165,8 @@ Only tested:
 - That no reply to another customer, including a list, changes when a thermometer is registered,
   measured or given a certificate.
 - That a conversion with an unknown name in its query is refused.
+- That each removal of a certificate is logged once, and a refused one never. A crash at that moment
+  can lose the line, as NOTES.md says.
 - That a download stops when its reader loses access, and otherwise goes on.
 - The limits on a serial, on a certificate's name, size and upload time, and on a thermometer's total
   of certificates. To try that total, test/run.stet needs a little over 1 GiB of disk.

@@ -147,9 +147,12 @@ fn download(caller: Downloader, edit out: http.Stream, request: Request) {
 }
 
 fn remove(caller: Staff<Text>, request: Request, id: Str, certificate: Str) -> Response {
-  database.write(request, caller, (state, _) => {
-    if not state.certificates.has((id, certificate)) { fail error.not_found() }
+  database.write(request, caller, (state, tx) => {
+    sha256 = find(state, http.caller_of_staff(caller), id, certificate).file.sha256
     state.certificates.remove((id, certificate))
+    tx.log_after_commit(
+      "certificate removed: {certificate} sha256 {sha256} thermometer {id} by {tx.user_id}"
+    )
     http.empty(204)
   })
 }
