@@ -129,7 +129,8 @@ Proved:
   Each request reads those afresh, and a new reading is always later than the others.
 - A new reading has the point and the ratio that were sent, and goes under the thermometer named.
 - No route changes or removes a reading, and only staff change thermometers, readings or certificates.
-- A `PUT` changes no thermometer's customer but its own, and that only if it gives `customer`.
+- The function that applies a `PUT` changes a customer only if `customer` was given, and only for the
+  thermometer named.
 - Only an admin can give a member a role, and never the admin's.
 - A saved thermometer, reading or certificate is opened only for staff or for its customer. Any other
   customer's look-up of it gets the same 404 as for a thermometer that doesn't exist.

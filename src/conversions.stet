@@ -37,6 +37,14 @@ fn answer(
   id: Str,
   question: http.Later<Question>,
 ) -> TemperatureReply {
+  // This only adds a check before `convert`, so the claims there are the route's.
+  claim before convert(_, _, to, asked) {
+    to == id and any http.Later<Question>.read(_) returned sent { identical(sent, asked) }
+  }
+
+  claim if succeeds { convert returned _ }
+  claim every convert returned reply { succeeds and result == reply }
+
   refuse_unknown_names(request)
   convert(caller, request, id, question.read())
 }
