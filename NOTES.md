@@ -1,6 +1,9 @@
 # Notes
 
 ## Open questions
+- **Should the bound be tighter at the four coldest points?** Their ratios are near 0, so 3% of
+  |Wr − 1| is several times the ratio itself. With 0.01732 recorded for neon's 0.00866, the reading is
+  plausible and fitted, and the ratio 0.03 goes from 35.78 K to 33.74 K.
 - **Are the scale's constants right?** They were written without the published text at hand, and
   haven't been compared with it. They agree with the scale's table of reference ratios and with its
   inverse functions, which were written the same way, so compare src/its90.stet with the text before
