@@ -1,16 +1,10 @@
 # Notes
 
 ## Open questions
-- **Should the bound be tighter at the four coldest points?** Their ratios are near 0, so 3% of
-  |Wr − 1| is several times the ratio itself. With 0.01732 recorded for neon's 0.00866, the reading is
-  plausible and fitted, and the ratio 0.03 goes from 35.78 K to 33.74 K.
 - **Are the scale's constants right?** They were written without the published text at hand, and
   haven't been compared with it. They agree with the scale's table of reference ratios and with its
   inverse functions, which were written the same way, so compare src/its90.stet with the text before
   issuing certificates.
-- **Must the record of a removed certificate survive a crash?** Its line is logged just after the
-  removal is saved, so a crash or a disk failure at that moment can lose it. The log then has only the
-  attempt, with the member and the thermometer. The alternative is to save the record with the data.
 
 ## Rules that must always hold
 1. I never get a temperature from a subrange that lacks one of its required points.
@@ -18,11 +12,15 @@
 3. A subrange's fit depends on its own points, and on no others.
 4. A fit gives back the temperature of each of its points, within the tolerance.
 5. Once a reading is recorded, I never get a coefficient or a temperature from an earlier fit.
-6. A recorded reading is never changed or lost.
+6. A recorded reading, with its ratio and its ohms, is never changed or lost.
 7. Only staff change the lab's records, and no customer sees another's thermometer.
 8. I never get a coefficient or a temperature that rests on an implausible ratio, whenever it was
    recorded.
 9. A thermometer's customer changes only by a request that gives `customer`.
+10. Each value in a run gets what it would get alone, and all from the one revision that the reply
+    gives.
+11. Unless I send `water_ohms`, my ohms are divided by the water resistance of the very revision whose
+    fits convert them.
 
 ## Other rules
 - The scale is ITS-90, with its fixed points, subranges and deviation functions.
@@ -36,12 +34,21 @@
 - A complete subrange with plausible ratios is still `inconsistent`, and converts nothing, if they
   don't rise with temperature, if its curve turns back between its ends or very nearly does, or if it
   misses one of its points. The readings are still recorded.
-- A ratio that isn't a finite number above 0 gets 400, and so does any but 1 at the water point. Those
-  refusals, and a 401, 403 or 404, come before `implausible`.
+- The bound on a plausible ratio is the same at the four coldest points, though it's several times
+  the ratio there.
+- A ratio, a resistance or a quotient that isn't a finite number above 0 gets 400, and so does any
+  ratio but 1 at the water point. A 400, 401, 403 or 404 comes before any 422.
+- In a run, such a value or quotient spoils only its own item, even if it's too large for a float,
+  as 1e999 is.
+- A resistance that's exactly 0.1% from the water resistance is accepted, as 25.5255 is for 25.5.
+- A missing or implausible divisor is reported ahead of an implausible ratio or a subrange's refusal.
+- A null or blank `ratio`, `ratios`, `ohms`, `water_ohms` or `subrange` gets 400, and doesn't count as
+  left out.
 - A conversion of a ratio just past an end point's is refused, even if its temperature would round to
   that point's.
-- A conversion's unknown name is reported ahead of a bad value or a 404. Other routes ignore a query's
-  unknown names. A `from` that isn't one of that list's cursors gets the first page.
+- An unknown name in the query of a conversion or a run is reported ahead of a bad value or a 404.
+  Other routes ignore a query's unknown names. A `from` that isn't one of that list's cursors gets the
+  first page.
 - Temperatures are rounded to five decimals. Coefficients aren't rounded.
 - Withdrawing a point makes a new revision, even if the point had no reading.
 - A thermometer is never removed, and two may share a serial, which has up to 200 bytes.
@@ -52,5 +59,7 @@
 - A certificate may be any file that isn't empty, and its name and media type have up to 255 bytes
   each. A thermometer's certificates may total 1 GiB, and an upload may take 30 minutes, but ends
   after a minute's silence.
+- A removal is logged just after it's saved, so a crash or a disk failure at that moment may lose its
+  line. The log then has only the attempt, with the member and the thermometer.
 - One address may make about 600 accounts an hour.
 - An admin comes only from the settings `ADMIN_NAME` and `ADMIN_PASSWORD`.

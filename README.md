@@ -73,7 +73,9 @@ thermometer's ratio there. Industrial sensors are about 2% from ideal, so they p
 isn't plausible is refused with 422 `implausible`, and isn't recorded. If an earlier release saved one,
 it's still listed, and while it's the latest at its point, each complete subrange that requires the
 point is `inconsistent`. **A slip inside the bound, such as 1.8962 for tin's 1.8926, can't be told from
-a true reading, and is still fitted.** These ranges are rounded inward to five decimals.
+a true reading, and is still fitted.** At the four coldest points, even a doubled ratio can pass. With
+0.01732 recorded for neon's 0.00866, the ratio 0.03 goes from 35.78 K to 33.74 K. These ranges are
+rounded inward to five decimals.
 
 | Point | Plausible ratios |
 |-|-|
