@@ -51,10 +51,10 @@ The rest are under `/thermometers/:id`.
 |-|-|-|
 | `GET` | staff, its customer | Shows its serial and customer |
 | `PUT` | staff | Sets its `serial`, and its `customer` if that's given. A null makes it the lab's own |
-| `POST /readings` | staff | Records a `point` and its `ratio`. The latest at each point counts |
+| `POST /readings` | staff | Records a `point` and its `ohms` or `ratio`. The latest at each point counts |
 | `DELETE /points/:point` | staff | Withdraws a point, by recording a reading with no ratio |
 | `GET /readings` | staff, its customer | Lists every reading, oldest first |
-| `GET /fits` | staff, its customer | Shows each subrange's coefficients, or why it has none |
+| `GET /fits` | staff, its customer | Shows `water_ohms`, and each subrange's coefficients or why it has none |
 | `GET /temperature?ratio=` | staff, its customer | Converts a ratio. Add `&subrange=` to choose one |
 | `POST /certificates?name=` | staff | Attaches the body, of up to 100 MiB |
 | `GET /certificates` | staff, its customer | Lists them |
@@ -67,6 +67,25 @@ conversions give the `revision` that they rest on, which is the number of the la
 Each removal of a certificate leaves this line in the log, which is standard error:
 
     certificate removed: CERTIFICATE_ID sha256 "HASH" thermometer THERMOMETER_ID by MEMBER_ID
+
+### Ohms
+
+A thermometer's *water resistance* is the `ohms` of its latest water reading, whose ratio is recorded
+as 1. It has none if that reading was a ratio or a withdrawal. Any other `ohms` are divided by it,
+unrounded, and the quotient is treated like any ratio. A later water reading doesn't change a ratio
+that's been recorded. Each reading shows its `ohms` and, as `water_ohms`, what they were divided by.
+Either is null where there's none.
+
+Wherever `ohms` are divided, you may send a fresh `water_ohms` to divide by, for that request alone.
+With neither that nor a water resistance, the answer is 422 `no_water_resistance`. Sending both ohms
+and a ratio, or neither, gets 400, and so does `water_ohms` where nothing is divided.
+
+A `water_ohms`, or a new water reading, that's more than 0.1% from the present water resistance gets
+422 `implausible`, and nothing is recorded. After a repair or a wrong first value, withdraw the water
+point first. **A first value can't be checked, and points that were divided by a wrong one have to be
+recorded again.** Nor can `water_ohms` be checked while there's no water resistance.
+
+### Plausible ratios
 
 A ratio W at a point is plausible if |W − Wr| is at most 3% of |Wr − 1|, where Wr is the ideal
 thermometer's ratio there. Industrial sensors are about 2% from ideal, so they pass. A reading that
@@ -93,6 +112,8 @@ rounded inward to five decimals.
 | `zinc` | 2.52185 to 2.61598 |
 | `aluminum` | 3.30473 to 3.44728 |
 | `silver` | 4.18783 to 4.38501 |
+
+### Subranges
 
 A conversion that names no subrange uses the first fitted one below that covers the ratio. A refusal
 is a 422, whose `error` is `incomplete`, `inconsistent`, `out_of_range` or `no_subrange`. A query with

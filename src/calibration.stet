@@ -2,10 +2,16 @@
 import json { Json }
 import ./fitting { Outcome, Ratios }
 import ./its90 { Kelvin, Point, Ratio }
+import ./resistance { Ohms }
 import ./subranges { required_points, Subrange }
 
-// What a thermometer's readings said at one time. `revision` is how many it had.
-pub data Snapshot is Json { thermometer: Text, revision: Int, ratios: Ratios }
+// What a thermometer's readings said at one time.
+pub data Snapshot is Json {
+  thermometer: Text,
+  revision: Int,  // How many readings it had.
+  ratios: Ratios,
+  water_ohms: Ohms?,  // Its water resistance.
+}
 
 // What came of fitting each subrange, in the order of `Subrange.all`.
 pub type Calibration { pub readonly snapshot: Snapshot, outcomes: List<Outcome> }

@@ -1,7 +1,7 @@
 import ./model { Model }
 
 fn calibrated(take ratios: Ratios) -> Calibration {
-  Calibration(Snapshot { thermometer: "t1", revision: ratios.size, ratios })
+  Calibration(Snapshot { thermometer: "t1", revision: ratios.size, ratios, water_ohms: none })
 }
 
 type Thousandths = Int where 0 <= it <= 1000

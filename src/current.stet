@@ -8,7 +8,8 @@ import server/http { Request, SignedIn }
 import ./access { Opened }
 import ./calibration { Calibration, Snapshot }
 import ./fitting { Ratios }
-import ./its90 { Point, Ratio }
+import ./its90 { Point }
+import ./resistance { Ohms }
 import ./state { database, Reading, State }
 
 pub data Fitter {}
@@ -49,15 +50,15 @@ spec fn reading_at(state: State, opened: Opened, point: Point, revision: Int) ->
   if reading.point == point { reading } else { none }
 }
 
-// Whether `ratio` is what the thermometer's latest reading at this point says. That's none if it
-// withdrew the point, or if there's no such reading. This looks at the rows, and not at the index.
-spec fn is_latest(state: State, opened: Opened, point: Point, ratio: Ratio?) -> Bool {
+// Whether `found` is the thermometer's latest reading at this point, or none if it has no reading
+// there. This looks at the rows, and not at the index.
+spec fn is_latest(state: State, opened: Opened, point: Point, found: Reading?) -> Bool {
   never_measured = every revision: Int { reading_at(state, opened, point, revision) is none }
-  if never_measured { return ratio is none }
+  if never_measured { return found is none }
 
   any revision: Int {
     reading_at(state, opened, point, revision) is some(reading)
-      and identical(ratio, reading.ratio)
+      and identical(found, some(reading))
       and every later: Int {
         later <= revision or reading_at(state, opened, point, later) is none
       }
@@ -65,7 +66,11 @@ spec fn is_latest(state: State, opened: Opened, point: Point, ratio: Ratio?) -> 
 }
 
 fn snapshot_of(state: State, opened: Opened) -> Snapshot {
-  claim every point: Point { is_latest(state, opened, point, result.ratios.get(point)) }
+  claim every point: Point {
+    identical(result.ratios.get(point), latest_reading(state, opened, point)?.ratio)
+  }
+
+  claim identical(result.water_ohms, latest_reading(state, opened, :water)?.ohms)
   claim result.thermometer == opened.id
   claim result.revision == state.readings.count_in(:under(opened.id))
 
@@ -73,19 +78,29 @@ fn snapshot_of(state: State, opened: Opened) -> Snapshot {
   for i, point in Point.all {
     invariant every each: Point {
       if Int(each) < i {
-        is_latest(state, opened, each, ratios.get(each))
+        identical(ratios.get(each), latest_reading(state, opened, each)?.ratio)
       } else {
         not ratios.has(each)
       }
     }
 
-    if latest_ratio(state, opened, point) is some(ratio) { ratios[point] = ratio }
+    if latest_reading(state, opened, point)?.ratio is some(ratio) { ratios[point] = ratio }
   }
 
-  Snapshot { thermometer: opened.id, revision: state.revision(opened.id), ratios }
+  Snapshot {
+    thermometer: opened.id,
+    revision: state.revision(opened.id),
+    ratios,
+    water_ohms: water_resistance(state, opened),
+  }
 }
 
-fn latest_ratio(state: State, opened: Opened, point: Point) -> Ratio? {
+// It's none if the latest water reading was a ratio or a withdrawal, whatever came before that.
+pub fn water_resistance(state: State, opened: Opened) -> Ohms? {
+  latest_reading(state, opened, :water)?.ohms
+}
+
+fn latest_reading(state: State, opened: Opened, point: Point) -> Reading? {
   claim is_latest(state, opened, point, result)
 
   history = state.readings.all_with_key(it => it.point, (opened.id, point.name))
@@ -103,7 +118,7 @@ fn latest_ratio(state: State, opened: Opened, point: Point) -> Ratio? {
     if rows.has((opened.id, revision)) { revision <= key.1 }
   }
 
-  reading.ratio
+  reading
 }
 
 fn fits_for(snapshot: Snapshot) -> Calibration {

@@ -5,18 +5,22 @@ import server/verbs { Verbs }
 import ./current { Current }
 import ./fitting { Fit, Outcome }
 import ./its90 { Kelvin, Point }
+import ./resistance { Ohms }
 import ./subranges { Measured, Subrange }
 
 pub fn add_routes(edit router: http.Router<Text>) {
   router.read("GET /thermometers/:id/fits", show)
 }
 
-data FitsReply is Json {
+data FitsReply {
   serial: Text,
   revision: Int,
+  water_ohms: Ohms?,
   tolerance_kelvin: F64,
   subranges: Map<Text, SubrangeReply>,
 }
+
+FitsReply is Json { writes_null = true }
 
 type Status = fitted | incomplete | inconsistent
 
@@ -54,6 +58,7 @@ fn show(caller: SignedIn<Text>, request: Request, id: Str) -> FitsReply {
   FitsReply {
     serial,
     revision: calibration.snapshot.revision,
+    water_ohms: calibration.snapshot.water_ohms,
     tolerance_kelvin: fitting.tolerance_kelvin,
     subranges: Map.of(
       Subrange.all,

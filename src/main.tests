@@ -728,6 +728,141 @@ test "a mistyped ratio that an earlier release saved is listed, and never fitted
   })
 }
 
+// `more` is any other members of the body, each after a comma.
+fn record_ohms(staff: TestClient, path: Str, point: Str, ohms: Str, more: Str = "") -> Reply {
+  staff.post("{path}/readings", "\{\"point\":\"{point}\",\"ohms\":{ohms}{more}}")
+}
+
+// This is `zinc_thermometer`, recorded in ohms.
+fn ohms_thermometer(staff: TestClient, customer: Person) -> Text {
+  path = register(staff, customer)
+  for (point, ohms) in [("water", "25.5"), ("tin", "48.2613"), ("zinc", "65.4993")] {
+    expect record_ohms(staff, path, point, ohms).status() == 201
+  }
+
+  path
+}
+
+// Returns a reading's ratio to nine decimals, its ohms, and what they were divided by.
+fn shown(reply: Reply, at: Str = "") -> Text {
+  ratio = number_at(reply, "{at}ratio").to_fixed(9)
+  "{ratio} {reply.json_at("{at}ohms")} {reply.json_at("{at}water_ohms")}"
+}
+
+test "ohms are divided by the water resistance, and fitted like any ratio" with scenarios {
+  with_server(() => {
+    (staff, ann) = (log_in("admin"), sign_up("ann"))
+    path = ohms_thermometer(staff, ann)
+    power_loss()
+    start([])
+
+    listed = ann.client.get("{path}/readings")
+    expect shown(listed, "items.0.") == "1.000000000 25.5 null"
+    expect shown(listed, "items.1.") == "1.892600000 48.2613 25.5"
+    fits = ann.client.get("{path}/fits")
+    expect fits.json_at("water_ohms") == "25.5"
+    expect fits.text_at("subranges.water_zinc.status") == "fitted"
+
+    expect is_refused(record_ohms(staff, path, "tin", "1.8926"), 422, "implausible")
+    expect converted(staff, path, "1.5") == "3 water_zinc 401.02002"
+    expect shown(record(staff, path, "gallium", "1.11812")) == "1.118120000 null null"
+  })
+}
+
+test "a reading's own water_ohms are checked, and divide that reading alone" with scenarios {
+  with_server(() => {
+    staff = log_in("admin")
+    path = ohms_thermometer(staff, sign_up("ann"))
+
+    // The ratio would be plausible.
+    slip = record_ohms(staff, path, "gallium", "28.5123", `,"water_ohms":25.5256`)
+    expect is_refused(slip, 422, "implausible") and slip.text_at("message").contains(" 25.5 ")
+
+    gallium = record_ohms(staff, path, "gallium", "28.5123", `,"water_ohms":25.5002`)
+    expect gallium.int_at("revision") == 4 and shown(gallium) == "1.118120642 28.5123 25.5002"
+    expect number_at(gallium, "ratio") == F64(28.5123) / F64(25.5002)
+    expect staff.get("{path}/fits").json_at("water_ohms") == "25.5"
+  })
+}
+
+test "a new water resistance has to be near the last, and changes no other reading" with scenarios {
+  with_server(() => {
+    staff = log_in("admin")
+    path = ohms_thermometer(staff, sign_up("ann"))
+    (readings, fits) = (staff.get("{path}/readings"), staff.get("{path}/fits"))
+    for ohms in ["25.05", "25.5256", "25.4744"] {
+      slip = record_ohms(staff, path, "water", ohms)
+      expect is_refused(slip, 422, "implausible")
+      expect slip.text_at("message")
+        == "a plausible water resistance is within 0.1% of the present 25.5 ohms"
+    }
+
+    expect staff.get("{path}/fits").body == fits.body
+    expect record_ohms(staff, path, "water", "25.5012").int_at("revision") == 4
+    expect staff.get("{path}/readings").json_at("items.1") == readings.json_at("items.1")
+    after = staff.get("{path}/fits")
+    expect after.json_at("subranges") == fits.json_at("subranges")
+    expect after.json_at("water_ohms") == "25.5012"
+
+    withdrawn = staff.delete("{path}/points/water")
+    expect withdrawn.json_at("ohms") == "null" and withdrawn.json_at("water_ohms") == "null"
+    expect is_refused(record_ohms(staff, path, "tin", "48.2613"), 422, "no_water_resistance")
+    expect record_ohms(staff, path, "water", "25.05").int_at("revision") == 6
+    expect record(staff, path, "water", "1").status() == 201
+    expect staff.get("{path}/fits").json_at("water_ohms") == "null"
+  })
+}
+
+test "a reading has ohms or a ratio, and any other refusal comes before a 422" with scenarios {
+  with_server(() => {
+    (staff, ann) = (log_in("admin"), sign_up("ann"))
+    (path, unmeasured) = (ohms_thermometer(staff, ann), register(staff, ann))
+    for body in [
+      `{"point":"tin","ohms":48.2613,"ratio":1.8926}`,
+      `{"point":"tin"}`,
+      `{"point":"tin","water_ohms":25.5}`,
+      `{"point":"tin","ohms":-1}`,
+      `{"point":"tin","ohms":1e999}`,
+      `{"point":"tin","ohms":48.2613,"ratio":null}`,
+      `{"point":"tin","ohms":48.2613,"water_ohms":0}`,
+      `{"point":"tin","ohms":48.2613,"water_ohms":null}`,
+      `{"point":"tin","ohms":48.2613,"water_ohm":25.5}`,
+      `{"point":"tin","ratio":1.8926,"water_ohms":25.05}`,
+      `{"point":"tin","ohms":1e300,"water_ohms":1e-300}`,
+      `{"point":"tin","ohms":1e-300,"water_ohms":1e300}`,
+      `{"point":"water","ohms":25.5,"water_ohms":25.5}`,
+      `{"point":"water","ohms":25.05,"ratio":1}`,
+    ] {
+      for each in [path, unmeasured] { expect staff.post("{each}/readings", body).status() == 400 }
+    }
+
+    expect record_ohms(staff, path, "tin", "5e-324").status() == 400
+    expect record_ohms(anonymous(), path, "water", "25.05").status() == 401
+    expect record_ohms(ann.client, path, "water", "25.05").status() == 403
+    expect record_ohms(staff, "/thermometers/none", "tin", "48.2613").status() == 404
+    expect staff.get("{path}/fits").int_at("revision") == 3
+  })
+}
+
+test "readings recorded at once are each checked against the water reading before them"
+    with scenarios {
+  with_server(() => {
+    staff = log_in("admin")
+    path = ohms_thermometer(staff, sign_up("ann"))
+
+    // Each water reading is near 25.5, but they aren't near each other.
+    sent = [("water", "25.52"), ("water", "25.48"), ("tin", "48.2613")]
+    replies = simulate(only: [], () => {
+      tasks.map_index(3, i => record_ohms(staff, path, sent[i].0, sent[i].1))
+    })
+
+    expect replies.map(reply => reply.status()).sorted() == [201, 201, 422]
+    water = replies[if replies[0].status() == 201 { 0 } else { 1 }]
+    expect replies[2].json_at("water_ohms")
+      == if water.int_at("revision") == 4 { water.json_at("ohms") } else { "25.5" }
+  })
+}
+
 const scan: [u8] = ['%', 'P', 'D', 'F', 0, 255, 13, 10, 200]
 
 fn attach(staff: TestClient, path: Str, name: Str = "scan.pdf", bytes: [u8] = scan) -> Reply {
@@ -1141,6 +1276,8 @@ fn set_up_customer(name: Str) -> Customer {
   (staff, person) = (log_in("admin"), sign_up(name))
   path = register(staff, person, "{name}'s")
   for point, ratio in model.all_ratios() { _ = record(staff, path, point.name, "{ratio}") }
+  expect record_ohms(staff, path, "water", "25.5").status() == 201
+  expect record_ohms(staff, path, "tin", "48.2613", `,"water_ohms":25.5`).status() == 201
   expect person.client.get("{path}/temperature?ratio=1.1&subrange=water_gallium").status() == 200
   expect attach(staff, path, "{name}.pdf", "{name}'s scan").status() == 201
   password = "{name} password"

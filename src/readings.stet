@@ -6,8 +6,10 @@ import server/private_rows { Private }
 import server/saved_state { Tx }
 import server/verbs { Verbs }
 import ./access
+import ./current
 import ./its90 { Point, Ratio }
 import ./paging { Page, Wanted }
+import ./resistance { Derived, Ohms }
 import ./state { database, Reading, State }
 
 pub fn add_routes(edit router: http.Router<Text>) {
@@ -16,13 +18,19 @@ pub fn add_routes(edit router: http.Router<Text>) {
   router.write("DELETE /thermometers/:id/points/:point", withdraw)
 }
 
-data NewReading is Json { point: Point, ratio: Ratio }
-  where point is not :water or ratio == 1.0, "the ratio at the water point is 1 by definition"
+data NewReading { point: Point, ratio: Ratio?, ohms: Ohms?, water_ohms: Ohms? }
+  where point is not :water or ratio is none or ratio == 1.0,
+    "the ratio at the water point is 1 by definition",
+    point is not :water or water_ohms is none, "nothing is divided at the water point"
+
+NewReading is Json { null_is_none = false }
 
 pub data ReadingReply {
   revision: Int,
   point: Point,
   ratio: Ratio?,
+  ohms: Ohms?,
+  water_ohms: Ohms?,
   recorded_by: Text,
   recorded_at: Moment,
 }
@@ -30,17 +38,24 @@ pub data ReadingReply {
 ReadingReply is Json { writes_null = true }
 
 fn reply_for(revision: Int, reading: Reading) -> ReadingReply {
-  Reading { point, ratio, recorded_by, recorded_at } = reading
-  ReadingReply { revision, point, ratio, recorded_by, recorded_at }
+  Reading { point, ratio, ohms, water_ohms, recorded_by, recorded_at } = reading
+  ReadingReply { revision, point, ratio, ohms, water_ohms, recorded_by, recorded_at }
 }
 
 fn record(caller: Staff<Text>, request: Request, id: Str, new: NewReading) -> Response {
   claim before append(_, _, to, at, saved) {
-    to == id and at == new.point and identical(saved, some(new.ratio))
+    to == id
+      and at == new.point
+      and (new.ratio is none or identical(saved?.ratio, new.ratio))
+      and identical(saved?.ohms, new.ohms)
   }
 
+  measurement = resistance.measurement(new.ratio, new.ohms, new.water_ohms)
   database.write(request, caller, (state, tx) => {
-    Created(append(edit state, tx, id, new.point, new.ratio)).respond()
+    // This is read in the change, so that no other water reading can come between.
+    present = current.water_resistance(state, access.open(state, http.caller_of_staff(caller), id))
+    derived = measurement.derive_at(new.point, present)
+    Created(append(edit state, tx, id, new.point, derived)).respond()
   })
 }
 
@@ -53,11 +68,18 @@ fn withdraw(caller: Staff<Text>, request: Request, id: Str, point: Point) -> Res
   })
 }
 
-fn append(edit state: State, tx: Tx, id: Str, point: Point, ratio: Ratio?) -> ReadingReply {
+fn append(edit state: State, tx: Tx, id: Str, point: Point, derived: Derived?) -> ReadingReply {
   claim if succeeds {
     identical(
       state.readings.row((id, result.revision)),
-      some(Private(id, Reading { point, ratio, recorded_by: tx.user_id, recorded_at: tx.now })),
+      some(Private(id, Reading {
+        point,
+        ratio: derived?.ratio,
+        ohms: derived?.ohms,
+        water_ohms: derived?.water_ohms,
+        recorded_by: tx.user_id,
+        recorded_at: tx.now,
+      })),
     )
   }
 
@@ -65,14 +87,22 @@ fn append(edit state: State, tx: Tx, id: Str, point: Point, ratio: Ratio?) -> Re
   claim succeeds
     == (tx.role >= 1
       and (old state).thermometers.row(id) is not none
-      and if ratio is some(new) { its90.is_plausible(point, new) } else { true })
+      and if derived is some(new) { its90.is_plausible(point, new.ratio) } else { true })
 
   claim if fails { identical(state, old state) }
 
   owner = access.to_add_records(state, tx, id)
-  if ratio is some(new) and not its90.is_plausible(point, new) { fail implausible(point) }
+  if derived is some(new) and not its90.is_plausible(point, new.ratio) { fail implausible(point) }
   revision = state.revision(id) + 1
-  reading = Reading { point, ratio, recorded_by: tx.user_id, recorded_at: tx.now }
+  reading = Reading {
+    point,
+    ratio: derived?.ratio,
+    ohms: derived?.ohms,
+    water_ohms: derived?.water_ohms,
+    recorded_by: tx.user_id,
+    recorded_at: tx.now,
+  }
+
   state.readings.insert((id, revision), Private(owner, reading))
   reply_for(revision, reading)
 }

@@ -4,6 +4,7 @@ import server/private_rows { Private }
 import server/saved_state { Tx }
 import server/store
 import ./its90 { Point, Ratio }
+import ./resistance { Ohms }
 import ./roles
 
 pub type Serial = Text where not it.is_blank() and it.size <= 200, "must be 1 to 200 bytes of text"
@@ -20,7 +21,14 @@ pub ThermometerIndexes is store.Indexes<Text, Private<Thermometer>> {
 }
 
 // A reading with no ratio withdraws the earlier ones at its point.
-pub data Reading { point: Point, ratio: Ratio?, recorded_by: Text, recorded_at: Moment }
+pub data Reading {
+  point: Point,
+  ratio: Ratio?,
+  ohms: Ohms? = none,
+  water_ohms: Ohms? = none,  // What `ohms` were divided by. At the water point they aren't divided.
+  recorded_by: Text,
+  recorded_at: Moment,
+}
 
 // By thermometer and the name of a point.
 pub data ReadingIndexes { point: store.Index<(Text, Text)> }

@@ -61,6 +61,20 @@ test "a reading is never changed or removed, and nor is its thermometer" {
   expect not is_allowed(:admin, state => state.thermometers.remove("t1"))
 }
 
+test "a reading's ohms are never changed, and nor is what they were divided by" {
+  (ohms, water_ohms) = each<(Ohms?, Ohms?)>((48.2, none), (none, 25.5))
+  changed = Reading {
+    point: :tin,
+    ratio: 1.89,
+    ohms,
+    water_ohms,
+    recorded_by: "ann",
+    recorded_at: Moment.epoch(),
+  }
+
+  expect not is_allowed(:admin, state => state.readings.put(("t1", 1), Private("t1", changed)))
+}
+
 test "a new reading takes the next revision" {
   expect not is_allowed(:admin, state => add_reading(edit state, "t1", each(0, 3)))
 }

@@ -1,0 +1,81 @@
+// Resistances in ohms, and the ratios that they come to.
+import error
+import ./its90 { Point, Ratio }
+
+pub type Ohms = F64 where it > 0.0 and it.is_finite(), "must be more than 0"
+
+// What a caller measured. `water_ohms` is theirs to divide by, in place of the water resistance.
+pub type Measurement = ratio(Ratio) | ohms(ohms: Ohms, water_ohms: Ohms?)
+
+// Fails with 400 unless these fields of a request make one measurement.
+pub fn measurement(ratio: Ratio?, ohms: Ohms?, water_ohms: Ohms?) -> Measurement {
+  if ohms is some(given) {
+    if ratio is not none { fail bad_field("ohms", "can't be sent with a ratio") }
+    return :ohms(given, water_ohms)
+  }
+
+  given = ratio else fail bad_field("ratio", "is needed, unless ohms are sent")
+  if water_ohms is not none { fail bad_field("water_ohms", "can only be sent with ohms") }
+  :ratio(given)
+}
+
+fn bad_field(name: Str, take reason: error.Sentence) -> error.Error {
+  error.with_field(error.bad_request(reason), name)
+}
+
+// A ratio, with the resistances that it came from, if any.
+pub data Derived { ratio: Ratio, ohms: Ohms? = none, water_ohms: Ohms? = none }
+
+// `present` is the thermometer's water resistance.
+pub fn Measurement.derive(self, present: Ohms?) -> Derived {
+  match self {
+    :ratio(ratio) => Derived { ratio }
+    :ohms(ohms, given) => {
+      water_ohms = divisor(given, present)
+      ratio = Ratio.of(ohms / water_ohms)
+        else fail bad_field("ohms", "must come to a finite ratio that's more than 0")
+
+      // This comes last, since a 400 comes before any 422.
+      check_drift(water_ohms, present)
+      Derived { ratio, ohms, water_ohms }
+    }
+  }
+}
+
+// The same for a fixed point's reading. Ohms at the water point aren't divided.
+pub fn Measurement.derive_at(self, point: Point, present: Ohms?) -> Derived {
+  if point is :water and self is :ohms(ohms, _) {
+    check_drift(ohms, present)
+    return Derived { ratio: 1.0, ohms }
+  }
+
+  @derive(present)
+}
+
+fn divisor(given: Ohms?, present: Ohms?) -> Ohms {
+  given
+    else present
+    else fail error.new(
+      422,
+      "this thermometer has no water resistance, so send water_ohms",
+      code: "no_water_resistance",
+    )
+}
+
+// How far a fresh water point may be from the present one, as a share of that. Decimals are rounded
+// as they're read, so without the extra 4e-16, 25.5255 would be more than 0.1% from 25.5.
+const drift_share = 0.001 + 4e-16
+
+fn is_near(fresh: Ohms, present: Ohms) -> Bool { (fresh - present).abs() <= drift_share * present }
+
+// Fails if `fresh` is too far from the thermometer's water resistance to be drift. If it has none,
+// there's nothing to check against.
+fn check_drift(fresh: Ohms, present: Ohms?) {
+  if present is some(known) and not is_near(fresh, known) {
+    fail error.new(
+      422,
+      "a plausible water resistance is within 0.1% of the present {known} ohms",
+      code: "implausible",
+    )
+  }
+}

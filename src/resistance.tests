@@ -1,0 +1,15 @@
+// From a micro-ohm to 100 kilohms.
+type Microhms = Int where 1 <= it <= 100_000_000_000
+
+fn from_nanohms(nanohms: Int) -> Ohms { "{nanohms}e-9".to_float() else panic("that's a number") }
+
+test "a resistance is near up to exactly 0.1%, as it was written" (present: Microhms) {
+  for sign in [-1, 1] {
+    edge = 1000 * present + sign * present
+    expect is_near(from_nanohms(edge), from_nanohms(1000 * present))
+    expect not is_near(from_nanohms(edge + sign), from_nanohms(1000 * present))
+  }
+}
+
+expect is_near(25.5255, 25.5) and is_near(25.4745, 25.5)
+expect not is_near(1e308, 5e-324) and not is_near(5e-324, 1e308)
