@@ -2,7 +2,8 @@
 
 An HTTP service for a calibration lab. It stores each platinum resistance thermometer's fixed-point
 readings and scanned certificates, fits its ITS-90 deviation function for every subrange whose points
-have all been measured, and converts resistance ratios to temperatures within those subranges.
+have all been measured, and converts resistances, in ohms or as ratios, to temperatures within those
+subranges.
 
 ## Running it
 
@@ -17,16 +18,16 @@ In another shell:
     lab() { route=$1; shift; curl -s -H "Authorization: Bearer $token" "127.0.0.1:8080$route" "$@"; echo; }
 
     id=$(lab /thermometers --json '{"serial":"S-1042"}' | field id)
-    lab /thermometers/$id/readings --json '{"point":"water","ratio":1}'
-    lab /thermometers/$id/readings --json '{"point":"tin","ratio":1.8926}'
-    lab /thermometers/$id/readings --json '{"point":"zinc","ratio":2.5686}'
+    lab /thermometers/$id/readings --json '{"point":"water","ohms":25.5}'
+    lab /thermometers/$id/readings --json '{"point":"tin","ohms":48.2613}'
+    lab /thermometers/$id/readings --json '{"point":"zinc","ohms":65.4993}'
     lab /thermometers/$id/fits
-    lab "/thermometers/$id/temperature?ratio=1.5"
+    lab "/thermometers/$id/temperature?ohms=38.25"
     lab "/thermometers/$id/certificates?name=scan.pdf" -H 'Content-Type: application/pdf' --data-binary @scan.pdf
 
 The conversion's reply is:
 
-    {"serial":"S-1042","revision":3,"subrange":"water_zinc","kelvin":401.02002,"celsius":127.87002}
+    {"serial":"S-1042","revision":3,"subrange":"water_zinc","kelvin":401.02002,"celsius":127.87002,"ratio":1.5,"water_ohms":25.5}
 
 ## Routes
 
@@ -55,7 +56,7 @@ The rest are under `/thermometers/:id`.
 | `DELETE /points/:point` | staff | Withdraws a point, by recording a reading with no ratio |
 | `GET /readings` | staff, its customer | Lists every reading, oldest first |
 | `GET /fits` | staff, its customer | Shows `water_ohms`, and each subrange's coefficients or why it has none |
-| `GET /temperature?ratio=` | staff, its customer | Converts a ratio. Add `&subrange=` to choose one |
+| `GET /temperature?ohms=` | staff, its customer | Converts ohms, or with `?ratio=` a ratio. Add `&subrange=` to choose one |
 | `POST /certificates?name=` | staff | Attaches the body, of up to 100 MiB |
 | `GET /certificates` | staff, its customer | Lists them |
 | `GET /certificates/:certificate` | staff, its customer | Downloads one |
@@ -74,7 +75,7 @@ A thermometer's *water resistance* is the `ohms` of its latest water reading, wh
 as 1. It has none if that reading was a ratio or a withdrawal. Any other `ohms` are divided by it,
 unrounded, and the quotient is treated like any ratio. A later water reading doesn't change a ratio
 that's been recorded. Each reading shows its `ohms` and, as `water_ohms`, what they were divided by.
-Either is null where there's none.
+Either is null where there's none. The reply to a conversion in ohms adds `ratio` and `water_ohms`.
 
 Wherever `ohms` are divided, you may send a fresh `water_ohms` to divide by, for that request alone.
 With neither that nor a water resistance, the answer is 422 `no_water_resistance`. Sending both ohms
@@ -117,7 +118,8 @@ rounded inward to five decimals.
 
 A conversion that names no subrange uses the first fitted one below that covers the ratio. A refusal
 is a 422, whose `error` is `incomplete`, `inconsistent`, `out_of_range` or `no_subrange`. A query with
-any name but `ratio` and `subrange` gets 400 `unknown_name`, whose `field` is the first such name.
+any name but `ohms`, `water_ohms`, `ratio` and `subrange` gets 400 `unknown_name`, whose `field` is the
+first such name.
 
 | Subrange | Kelvin | Points, besides `water` | Deviation W − Wr |
 |-|-|-|-|

@@ -1,4 +1,4 @@
-// The route that converts a thermometer's resistance ratio to a temperature.
+// The route that converts a thermometer's resistance, or its ratio, to a temperature.
 import error
 import json { Json }
 import url
@@ -7,16 +7,23 @@ import server/verbs { Verbs }
 import ./calibration { Refusal }
 import ./current { Current }
 import ./its90 { Kelvin, Point, Ratio }
+import ./resistance { Ohms }
 import ./subranges { Subrange }
 
 pub fn add_routes(edit router: http.Router<Text>) {
   router.read("GET /thermometers/:id/temperature", answer)
 }
 
-data Question { ratio: Ratio, subrange: Subrange? }
+data Question { ratio: Ratio?, ohms: Ohms?, water_ohms: Ohms?, subrange: Subrange? }
 
 // A blank subrange is a mistake, and not a request for whichever one suits.
 Question is http.Query { null_is_none = false }
+
+// The ratio that's asked about, for claims. `present` is the thermometer's water resistance.
+spec fn Question.ratio_for(self, present: Ohms?) -> Ratio? {
+  ohms = @ohms else return @ratio
+  Ratio.of(ohms / (try (@water_ohms else present)))
+}
 
 type Celsius = Decimal(5)
 
@@ -26,6 +33,9 @@ data TemperatureReply is Json {
   subrange: Subrange,
   kelvin: Kelvin,
   celsius: Celsius,
+  // These two are left out unless ohms were sent.
+  ratio: Ratio?,
+  water_ohms: Ohms?,
 }
 
 fn to_celsius(kelvin: Kelvin) -> Celsius { Celsius.units((kelvin - 273.15).units) }
@@ -45,15 +55,15 @@ fn answer(
   claim if succeeds { convert returned _ }
   claim every convert returned reply { succeeds and result == reply }
 
-  refuse_unknown_names(request)
+  refuse_unknown_names(request, ["ratio", "ohms", "water_ohms", "subrange"])
   convert(caller, request, id, question.read())
 }
 
 // The library would skip them, and a misspelled `subrange` would get an answer from another one.
-fn refuse_unknown_names(request: Request) {
+fn refuse_unknown_names(request: Request, known: [Str]) {
   (_, query) = request.target().cut('?')
   for param in url.parse_query(query else "") {
-    if param.name != "ratio" and param.name != "subrange" {
+    if not known.has(param.name) {
       fail error.with_field(
         error.bad_request("isn't a known name", code: "unknown_name"),
         param.name,
@@ -73,22 +83,28 @@ fn convert(
     any current.look_up(_, _, asked) returned now {
       asked == id
         and result.revision == now.calibration.snapshot.revision
-        and now.calibration.covered(result.subrange, question.ratio) == result.kelvin
+        and question.ratio_for(now.calibration.snapshot.water_ohms) is some(ratio)
+        and now.calibration.covered(result.subrange, ratio) == result.kelvin
         and (question.subrange is none or question.subrange == result.subrange)
     }
   }
 
-  // The route refuses only what the fits refuse, and leaves the choice of a subrange to them.
+  // Once it has a ratio, the route refuses only what the fits refuse, and leaves the choice of a
+  // subrange to them.
   claim every current.look_up returned now {
-    if now.calibration.convert(question.ratio, question.subrange) returns found {
+    if resistance.measurement(question.ratio, question.ohms, question.water_ohms) returns sent
+        and sent.derive(now.calibration.snapshot.water_ohms) returns derived
+        and now.calibration.convert(derived.ratio, question.subrange) returns found {
       succeeds and result.subrange == found.subrange
     }
   }
 
   claim if succeeds { result.celsius.units == result.kelvin.units - 27_315_000 }
 
+  measurement = resistance.measurement(question.ratio, question.ohms, question.water_ohms)
   Current { serial, calibration } = current.look_up(caller, request, id)
-  found = calibration.convert(question.ratio, question.subrange) catch refusal {
+  derived = measurement.derive(calibration.snapshot.water_ohms)
+  found = calibration.convert(derived.ratio, question.subrange) catch refusal {
     fail error_for(refusal)
   }
 
@@ -98,6 +114,8 @@ fn convert(
     subrange: found.subrange,
     kelvin: found.kelvin,
     celsius: to_celsius(found.kelvin),
+    ratio: if derived.ohms is none { none } else { derived.ratio },
+    water_ohms: derived.water_ohms,
   }
 }
 

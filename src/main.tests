@@ -507,7 +507,8 @@ test "a conversion with a misspelled subrange is refused" with scenarios {
   })
 }
 
-type QueryName = Text where it.size <= 40 and it != "ratio" and it != "subrange"
+type QueryName = Text
+  where it.size <= 40 and it != "ratio" and it != "subrange" and it != "ohms" and it != "water_ohms"
 
 // Wherever the name stands, and whether or not the rest of the query is right.
 fn expect_name_refused(client: TestClient, url: Str, name: Str) {
@@ -860,6 +861,118 @@ test "readings recorded at once are each checked against the water reading befor
     water = replies[if replies[0].status() == 201 { 0 } else { 1 }]
     expect replies[2].json_at("water_ohms")
       == if water.int_at("revision") == 4 { water.json_at("ohms") } else { "25.5" }
+  })
+}
+
+// Returns the temperature, and what the ohms were divided by.
+fn converted_ohms(client: TestClient, path: Str, query: Str) -> Text {
+  reply = client.get("{path}/temperature?ohms={query}")
+  "{reply.json_at("kelvin")} {reply.json_at("water_ohms")}"
+}
+
+test "ohms are converted as their ratio is, by the latest water resistance" with scenarios {
+  with_server(() => {
+    (staff, ann) = (log_in("admin"), sign_up("ann"))
+    path = ohms_thermometer(staff, ann)
+    url = "{path}/temperature"
+    by_ratio =
+      `{"serial":"S-1","revision":3,"subrange":"water_zinc","kelvin":401.02002,"celsius":127.87002}`
+    expect ann.client.get("{url}?ratio=1.5").body == by_ratio
+    expect ann.client.get("{url}?ohms=38.25").body
+      == by_ratio.trim_suffix("}") + `,"ratio":1.5,"water_ohms":25.5}`
+    expect converted_ohms(ann.client, path, "48.2613") == "505.07800 25.5"
+    expect is_refused(ann.client.get("{url}?ohms=65.4994"), 422, "no_subrange")
+    expect is_refused(ann.client.get("{url}?ohms=38.25&subrange=water_tin"), 422, "incomplete")
+
+    _ = record_ohms(staff, path, "water", "25.5012")
+    expect converted_ohms(ann.client, path, "38.25") == "401.00161 25.5012"
+    _ = staff.delete("{path}/points/water")
+    expect is_refused(ann.client.get("{url}?ohms=38.25"), 422, "no_water_resistance")
+  })
+}
+
+test "a conversion's own water_ohms are checked, and divide that conversion alone" with scenarios {
+  with_server(() => {
+    staff = log_in("admin")
+    path = ohms_thermometer(staff, sign_up("ann"))
+    for (fresh, kelvin) in [
+      ("25.5002", "401.01695"),
+      ("25.5254", "400.63074"),
+      ("25.4746", "401.41011"),
+    ] {
+      expect converted_ohms(staff, path, "38.25&water_ohms={fresh}") == "{kelvin} {fresh}"
+    }
+
+    for edge in ["25.5255", "25.4745"] {
+      expect staff.get("{path}/temperature?ohms=38.25&water_ohms={edge}").status() == 200
+    }
+
+    for slip in ["25.5256", "25.4744", "25.05"] {
+      reply = staff.get("{path}/temperature?ohms=38.25&water_ohms={slip}")
+      expect is_refused(reply, 422, "implausible") and reply.text_at("message").contains(" 25.5 ")
+    }
+
+    expect record_ohms(staff, path, "gallium", "28.5123", `,"water_ohms":25.5002`).status() == 201
+    expect converted_ohms(staff, path, "38.25") == "401.02002 25.5"
+  })
+}
+
+test "a conversion has ohms or a ratio, and any other refusal comes before a 422" with scenarios {
+  with_server(() => {
+    (staff, ann, bo) = (log_in("admin"), sign_up("ann"), sign_up("bo"))
+    path = if each(true, false) { ohms_thermometer(staff, ann) } else { register(staff, ann) }
+    for query in [
+      "ohms=38.25&ratio=1.5",
+      "ohms=38.25&ratio=",
+      "ratio=1.5&water_ohms=25.5",
+      "water_ohms=25.05",
+      "ohms=0",
+      "ohms=inf",
+      "ohms=38.25&water_ohms=",
+      "ohms=38.25&water_ohms=-25.5",
+      "ohms=1e300&water_ohms=1e-300",
+      "ohms=1e-300&water_ohms=1e300",
+    ] {
+      expect is_refused(ann.client.get("{path}/temperature?{query}"), 400, "bad_request")
+    }
+
+    expect refuses_name(staff.get("{path}/temperature?ohms=38.25&water_ohm=25.5"), "water_ohm")
+
+    // The access test finds no request with `water_ohms` or `subrange`, as neither works alone.
+    for query in ["ohms=38.25", "ohms=38.25&water_ohms=25.05", "ratio=1.5&subrange=water_tin"] {
+      expect bo.client.get("{path}/temperature?{query}").status() == 404
+      expect anonymous().get("{path}/temperature?{query}").status() == 401
+    }
+  })
+}
+
+test "readings that an earlier release saved have no ohms, and take any water_ohms" with scenarios {
+  scenarios.run(either_main, settings: admin_settings, () => {
+    staff = log_in("admin")
+    path = register(staff, sign_up("ann"))
+    kill()
+    start(["RELEASE=unbounded"])
+    for (point, ratio) in [("water", "1"), ("tin", "1.8926"), ("zinc", "2.5686")] {
+      expect record(staff, path, point, ratio).status() == 201
+    }
+
+    kill()
+    start(["RELEASE=current"])
+
+    listed = staff.get("{path}/readings")
+    for i in 0..3 { expect shown(listed, "items.{i}.").ends_with(" null null") }
+    expect staff.get("{path}/temperature?ratio=1.5").body
+      == `{"serial":"S-1","revision":3,"subrange":"water_zinc","kelvin":401.02002,"celsius":127.87002}`
+    for reply in [
+      staff.get("{path}/temperature?ohms=38.25"),
+      record_ohms(staff, path, "gallium", "28.5123"),
+    ] {
+      expect is_refused(reply, 422, "no_water_resistance")
+    }
+
+    expect converted_ohms(staff, path, "150&water_ohms=100") == "401.02002 100"
+    expect record_ohms(staff, path, "gallium", "111.812", `,"water_ohms":100`).status() == 201
+    expect staff.get("{path}/fits").json_at("water_ohms") == "null"
   })
 }
 
@@ -1278,7 +1391,10 @@ fn set_up_customer(name: Str) -> Customer {
   for point, ratio in model.all_ratios() { _ = record(staff, path, point.name, "{ratio}") }
   expect record_ohms(staff, path, "water", "25.5").status() == 201
   expect record_ohms(staff, path, "tin", "48.2613", `,"water_ohms":25.5`).status() == 201
-  expect person.client.get("{path}/temperature?ratio=1.1&subrange=water_gallium").status() == 200
+  for value in ["ohms=28.05&water_ohms=25.5", "ratio=1.1"] {
+    expect person.client.get("{path}/temperature?{value}&subrange=water_gallium").status() == 200
+  }
+
   expect attach(staff, path, "{name}.pdf", "{name}'s scan").status() == 201
   password = "{name} password"
   change = json.object().put("old_password", password).put("new_password", password).finish()
@@ -1314,7 +1430,8 @@ test "nobody else can tell that Ann has a thermometer" with scenarios {
   set_time_limit(3m)
   two_worlds.run(with_server, worlds => {
     (staff, ann, bo) = (log_in("admin"), sign_up("ann"), sign_up("bo"))
-    _ = register(staff, bo)
+    bos = ohms_thermometer(staff, bo)
+    expect bo.client.get("{bos}/temperature?ohms=38.25").status() == 200
     _ = worlds.secretly(
       owner: ann.client,
       outsiders: [bo.client, anonymous()],
@@ -1341,13 +1458,15 @@ test "nobody else can tell that Ann's thermometer has a fit or a certificate" wi
     })
 
     _ = fit_and_attach(staff, bos)
-    worlds.also_get(["{anns}/temperature?ratio=1.1", "{bos}/temperature?ratio=1.1"])
+    for query in ["ratio=1.1", "ohms=28.05", "ohms=28.05&water_ohms=25.05"] {
+      worlds.also_get(["{anns}/temperature?{query}", "{bos}/temperature?{query}"])
+    }
   })
 }
 
 // Returns the reply to the certificate.
 fn fit_and_attach(staff: TestClient, path: Str) -> Reply {
-  _ = record(staff, path, "water", "1")
+  _ = record_ohms(staff, path, "water", "25.5")
   _ = record(staff, path, "gallium", "1.11812")
   expect staff.get("{path}/temperature?ratio=1.1").status() == 200
   attach(staff, path)
