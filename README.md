@@ -23,11 +23,13 @@ In another shell:
     lab /thermometers/$id/readings --json '{"point":"zinc","ohms":65.4993}'
     lab /thermometers/$id/fits
     lab "/thermometers/$id/temperature?ohms=38.25"
+    lab /thermometers/$id/temperatures --json '{"ohms":[38.25,0]}'
     lab "/thermometers/$id/certificates?name=scan.pdf" -H 'Content-Type: application/pdf' --data-binary @scan.pdf
 
-The conversion's reply is:
+The replies to the conversion and the run are:
 
     {"serial":"S-1042","revision":3,"subrange":"water_zinc","kelvin":401.02002,"celsius":127.87002,"ratio":1.5,"water_ohms":25.5}
+    {"serial":"S-1042","revision":3,"water_ohms":25.5,"items":[{"ratio":1.5,"subrange":"water_zinc","kelvin":401.02002,"celsius":127.87002},{"error":"bad_request"}]}
 
 ## Routes
 
@@ -57,6 +59,7 @@ The rest are under `/thermometers/:id`.
 | `GET /readings` | staff, its customer | Lists every reading, oldest first |
 | `GET /fits` | staff, its customer | Shows `water_ohms`, and each subrange's coefficients or why it has none |
 | `GET /temperature?ohms=` | staff, its customer | Converts ohms, or with `?ratio=` a ratio. Add `&subrange=` to choose one |
+| `POST /temperatures` | staff, its customer | Converts a whole run, and saves nothing |
 | `POST /certificates?name=` | staff | Attaches the body, of up to 100 MiB |
 | `GET /certificates` | staff, its customer | Lists them |
 | `GET /certificates/:certificate` | staff, its customer | Downloads one |
@@ -85,6 +88,17 @@ A `water_ohms`, or a new water reading, that's more than 0.1% from the present w
 422 `implausible`, and nothing is recorded. After a repair or a wrong first value, withdraw the water
 point first. **A first value can't be checked, and points that were divided by a wrong one have to be
 recorded again.** Nor can `water_ohms` be checked while there's no water resistance.
+
+### Runs
+
+A run's body, of up to 1 MiB, has `ohms` or `ratios`, which is a list of 1 to 10,000 numbers. It may
+have `subrange` and `water_ohms`. Any other name there, and any name at all in the query, gets 400
+`unknown_name`.
+
+The reply's `items` has one item for each value, in order, and all are from the reply's `revision`. Its
+`water_ohms` is the divisor, or null for ratios. An item has `ratio`, `subrange`, `kelvin` and
+`celsius`, or else only `error`, the code that the value would get alone. So a logger's dropout to 0 is
+`bad_request`, and spoils no other item. A missing or implausible divisor refuses the whole run.
 
 ### Plausible ratios
 

@@ -4,10 +4,10 @@ import json { Json }
 import url
 import server/http { Request, SignedIn }
 import server/verbs { Verbs }
-import ./calibration { Refusal }
+import ./calibration { Calibration, Refusal }
 import ./current { Current }
 import ./its90 { Kelvin, Point, Ratio }
-import ./resistance { Ohms }
+import ./resistance { Derived, Measurement, Ohms }
 import ./subranges { Subrange }
 
 pub fn add_routes(edit router: http.Router<Text>) {
@@ -25,7 +25,7 @@ spec fn Question.ratio_for(self, present: Ohms?) -> Ratio? {
   Ratio.of(ohms / (try (@water_ohms else present)))
 }
 
-type Celsius = Decimal(5)
+pub type Celsius = Decimal(5)
 
 data TemperatureReply is Json {
   serial: Text,
@@ -60,7 +60,7 @@ fn answer(
 }
 
 // The library would skip them, and a misspelled `subrange` would get an answer from another one.
-fn refuse_unknown_names(request: Request, known: [Str]) {
+pub fn refuse_unknown_names(request: Request, known: [Str]) {
   (_, query) = request.target().cut('?')
   for param in url.parse_query(query else "") {
     if not known.has(param.name) {
@@ -103,19 +103,33 @@ fn convert(
 
   measurement = resistance.measurement(question.ratio, question.ohms, question.water_ohms)
   Current { serial, calibration } = current.look_up(caller, request, id)
-  derived = measurement.derive(calibration.snapshot.water_ohms)
-  found = calibration.convert(derived.ratio, question.subrange) catch refusal {
-    fail error_for(refusal)
-  }
-
+  found = temperature(calibration, measurement, question.subrange)
   TemperatureReply {
     serial,
     revision: calibration.snapshot.revision,
     subrange: found.subrange,
     kelvin: found.kelvin,
+    celsius: found.celsius,
+    ratio: if question.ohms is none { none } else { found.derived.ratio },
+    water_ohms: found.derived.water_ohms,
+  }
+}
+
+pub data Temperature { derived: Derived, subrange: Subrange, kelvin: Kelvin, celsius: Celsius }
+
+// What one measurement gets, whether it's sent alone or in a run.
+pub fn temperature(
+  calibration: Calibration,
+  measurement: Measurement,
+  wanted: Subrange?,
+) -> Temperature {
+  derived = measurement.derive(calibration.snapshot.water_ohms)
+  found = calibration.convert(derived.ratio, wanted) catch refusal { fail error_for(refusal) }
+  Temperature {
+    derived,
+    subrange: found.subrange,
+    kelvin: found.kelvin,
     celsius: to_celsius(found.kelvin),
-    ratio: if derived.ohms is none { none } else { derived.ratio },
-    water_ohms: derived.water_ohms,
   }
 }
 

@@ -20,6 +20,7 @@ import ./fits
 import ./privacy
 import ./readings
 import ./roles { Role }
+import ./runs
 import ./state { database }
 import ./thermometers
 
@@ -38,6 +39,7 @@ fn add_routes(edit router: http.Router<Text>) {
   readings.add_routes(edit router)
   fits.add_routes(edit router)
   conversions.add_routes(edit router)
+  runs.add_routes(edit router)
   certificates.add_routes(edit router)
   router.health("/healthz", () => true)
 }

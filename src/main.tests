@@ -965,14 +965,140 @@ test "readings that an earlier release saved have no ohms, and take any water_oh
       == `{"serial":"S-1","revision":3,"subrange":"water_zinc","kelvin":401.02002,"celsius":127.87002}`
     for reply in [
       staff.get("{path}/temperature?ohms=38.25"),
+      run(staff, path, `{"ohms":[38.25]}`),
       record_ohms(staff, path, "gallium", "28.5123"),
     ] {
       expect is_refused(reply, 422, "no_water_resistance")
     }
 
     expect converted_ohms(staff, path, "150&water_ohms=100") == "401.02002 100"
+    expect items_of(run(staff, path, `{"ohms":[150],"water_ohms":100}`)) == ["401.02002 water_zinc"]
     expect record_ohms(staff, path, "gallium", "111.812", `,"water_ohms":100`).status() == 201
     expect staff.get("{path}/fits").json_at("water_ohms") == "null"
+  })
+}
+
+fn run(client: TestClient, path: Str, body: Str) -> Reply {
+  client.post("{path}/temperatures", body)
+}
+
+// Returns each item's error, or else its temperature and subrange.
+fn items_of(reply: Reply) -> List<Text> {
+  json.parse(reply.body).at("items").list(f: item => {
+    item.at("error").opt_text() else "{item.at("kelvin").json()} {item.at("subrange").text()}"
+  })
+}
+
+test "a run gives an item for each value, and a bad one spoils no other" with scenarios {
+  with_server(() => {
+    (staff, ann) = (log_in("admin"), sign_up("ann"))
+    path = ohms_thermometer(staff, ann)
+    reply = run(ann.client, path, `{"ohms":[38.25,0,25.5,65.4994,30,9.9e37,65.4993]}`)
+    expect reply.int_at("revision") == 3 and reply.json_at("water_ohms") == "25.5"
+    expect items_of(reply) == [
+      "401.02002 water_zinc",
+      "bad_request",
+      "273.16000 water_zinc",
+      "no_subrange",
+      "317.71736 water_zinc",
+      "no_subrange",
+      "692.67700 water_zinc",
+    ]
+
+    // The last is above 0, but its quotient isn't.
+    odd = run(ann.client, path, `{"ohms":[-38.25,-0,1e999,-1e999,1e-999,5e-324]}`)
+    expect items_of(odd) == List.filled(6, Text("bad_request"))
+
+    expect run(staff, path, `{"ratios":[1.5,3]}`).body
+      == `{"serial":"S-1","revision":3,"water_ohms":null,"items":[`
+        + `{"ratio":1.5,"subrange":"water_zinc","kelvin":401.02002,"celsius":127.87002},`
+        + `{"error":"no_subrange"}]}`
+  })
+}
+
+test "each value of a run has its own subrange, unless the run names one" with scenarios {
+  with_server(() => {
+    staff = log_in("admin")
+    path = ohms_thermometer(staff, sign_up("ann"))
+    _ = record_ohms(staff, path, "gallium", "28.5123", `,"water_ohms":25.5002`)
+    for (more, first, second) in [
+      ("", "298.33240 water_gallium", "401.02002 water_zinc"),
+      (`,"subrange":"water_zinc"`, "298.33466 water_zinc", "401.02002 water_zinc"),
+      (`,"subrange":"water_gallium"`, "298.33240 water_gallium", "out_of_range"),
+      (`,"subrange":"water_tin"`, "incomplete", "incomplete"),
+    ] {
+      reply = run(staff, path, "\{\"ohms\":[28.05,38.25]{more}}")
+      expect reply.status() == 200 and items_of(reply) == [first, second]
+    }
+  })
+}
+
+test "a run's own water_ohms are checked, after who is asking, and aren't saved" with scenarios {
+  with_server(() => {
+    (staff, ann, bo) = (log_in("admin"), sign_up("ann"), sign_up("bo"))
+    (path, unmeasured) = (ohms_thermometer(staff, ann), register(staff, ann))
+    fresh = run(ann.client, path, `{"ohms":[38.25],"water_ohms":25.5002}`)
+    expect fresh.json_at("water_ohms") == "25.5002" and items_of(fresh) == ["401.01695 water_zinc"]
+    expect run(ann.client, path, `{"ohms":[38.25]}`).json_at("water_ohms") == "25.5"
+    expect staff.get("{path}/fits").int_at("revision") == 3
+
+    // The divisor refuses a run even if none of its values gets as far as being divided.
+    for values in ["[38.25,0,25.5,65.4994,30,9.9e37,65.4993]", "[0]"] {
+      (plain, slip) = ("\{\"ohms\":{values}}", "\{\"ohms\":{values},\"water_ohms\":25.05}")
+      refused = run(ann.client, path, slip)
+      expect is_refused(refused, 422, "implausible") and refused.contains(" 25.5 ")
+      expect is_refused(run(ann.client, unmeasured, plain), 422, "no_water_resistance")
+      for body in [plain, slip] {
+        for hers in [path, unmeasured] { expect run(bo.client, hers, body).status() == 404 }
+        expect run(anonymous(), path, body).status() == 401
+      }
+    }
+  })
+}
+
+fn run_of(count: Int, ohms: Str) -> Text { "\{\"ohms\":[{ohms}{",{ohms}".repeat(count - 1)}]}" }
+
+test "a run may have 10,000 values and 1 MiB, and no more" with scenarios {
+  with_server(() => {
+    staff = log_in("admin")
+    path = ohms_thermometer(staff, sign_up("ann"))
+    longest = run_of(10_000, "38.250000001").pad_end(1 << 20)
+    expect items_of(run(staff, path, longest)) == List.filled(10_000, Text("401.02002 water_zinc"))
+    expect run(staff, path, "{longest} ").status() == 413
+    expect run(staff, path, run_of(10_001, "38.250000001")).status() == 400
+  })
+}
+
+test "a run has one list of numbers, and no unknown name" with scenarios {
+  with_server(() => {
+    (staff, ann) = (log_in("admin"), sign_up("ann"))
+    path = if each(true, false) { ohms_thermometer(staff, ann) } else { register(staff, ann) }
+    for body in [
+      `{}`,
+      `{"ohms":[]}`,
+      `{"ratios":[]}`,
+      `{"ohms":38.25}`,
+      `{"ohms":[38.25,null]}`,
+      `{"ohms":[38.25,"38.25"]}`,
+      `{"ohms":[38.25,"NaN"]}`,
+      `{"ohms":[38.25,true]}`,
+      `{"ohms":[[38.25]]}`,
+      `{"ohms":[38.25],"ratios":[1.5]}`,
+      `{"ohms":[38.25],"ratios":null}`,
+      `{"ratios":[1.5],"water_ohms":25.5}`,
+      `{"ohms":[38.25],"water_ohms":0}`,
+      `{"ohms":[38.25],"water_ohms":null}`,
+      `{"ohms":[38.25],"water_ohms":25.05,"subrange":"zinc"}`,
+      `{"ohms":[38.25],"subrange":null}`,
+    ] {
+      expect is_refused(run(staff, path, body), 400, "bad_request")
+    }
+
+    expect refuses_name(run(staff, path, `{"ohms":[38.25],"water_ohm":25.5}`), "water_ohm")
+    for name in ["subrange", "water_ohms", "limit"] {
+      reply = staff.post("{path}/temperatures?{name}=water_tin", `{"ohms":[38.25]}`)
+      expect refuses_name(reply, name)
+    }
   })
 }
 
@@ -1395,6 +1521,13 @@ fn set_up_customer(name: Str) -> Customer {
     expect person.client.get("{path}/temperature?{value}&subrange=water_gallium").status() == 200
   }
 
+  for body in [
+    `{"ohms":[28.05],"water_ohms":25.5,"subrange":"water_gallium"}`,
+    `{"ratios":[1.1]}`,
+  ] {
+    expect run(person.client, path, body).status() == 200
+  }
+
   expect attach(staff, path, "{name}.pdf", "{name}'s scan").status() == 201
   password = "{name} password"
   change = json.object().put("old_password", password).put("new_password", password).finish()
@@ -1432,6 +1565,7 @@ test "nobody else can tell that Ann has a thermometer" with scenarios {
     (staff, ann, bo) = (log_in("admin"), sign_up("ann"), sign_up("bo"))
     bos = ohms_thermometer(staff, bo)
     expect bo.client.get("{bos}/temperature?ohms=38.25").status() == 200
+    expect run(bo.client, bos, `{"ohms":[38.25]}`).status() == 200
     _ = worlds.secretly(
       owner: ann.client,
       outsiders: [bo.client, anonymous()],
@@ -1458,6 +1592,10 @@ test "nobody else can tell that Ann's thermometer has a fit or a certificate" wi
     })
 
     _ = fit_and_attach(staff, bos)
+    for path in [anns, bos] {
+      _ = run(bo.client, path, `{"ohms":[28.05],"water_ohms":25.5}`)
+    }
+
     for query in ["ratio=1.1", "ohms=28.05", "ohms=28.05&water_ohms=25.05"] {
       worlds.also_get(["{anns}/temperature?{query}", "{bos}/temperature?{query}"])
     }

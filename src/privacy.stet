@@ -8,8 +8,8 @@ import ./readings
 import ./state { State }
 import ./thermometers
 
-// These are all that the GET routes under /thermometers/:id read from the store. Add a claim for
-// each new one.
+// These are all that a run and the GET routes under /thermometers/:id read from the store. Add a
+// claim for each new one.
 //
 // A customer gets the very same refusal whether the thermometer is another's, the lab's or
 // nobody's, and whatever readings and certificates it has.

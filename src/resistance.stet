@@ -19,8 +19,9 @@ pub fn measurement(ratio: Ratio?, ohms: Ohms?, water_ohms: Ohms?) -> Measurement
   :ratio(given)
 }
 
+// The code is spelled out, since a run's item is given it without the server's help.
 fn bad_field(name: Str, take reason: error.Sentence) -> error.Error {
-  error.with_field(error.bad_request(reason), name)
+  error.with_field(error.bad_request(reason, code: "bad_request"), name)
 }
 
 // A ratio, with the resistances that it came from, if any.
@@ -50,6 +51,13 @@ pub fn Measurement.derive_at(self, point: Point, present: Ohms?) -> Derived {
   }
 
   @derive(present)
+}
+
+// What `derive` would divide any ohms by. Fails if that's missing or implausible.
+pub fn checked_divisor(given: Ohms?, present: Ohms?) -> Ohms {
+  water_ohms = divisor(given, present)
+  check_drift(water_ohms, present)
+  water_ohms
 }
 
 fn divisor(given: Ohms?, present: Ohms?) -> Ohms {

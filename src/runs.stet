@@ -1,0 +1,76 @@
+// The route that converts a whole run of one thermometer's resistances, or of its ratios.
+import json { Json }
+import server/http { Request, SignedIn }
+import server/verbs { Verbs }
+import ./calibration { Calibration }
+import ./conversions { Celsius }
+import ./current { Current }
+import ./its90 { Kelvin, Ratio }
+import ./resistance { Measurement, Ohms }
+import ./subranges { Subrange }
+
+pub fn add_routes(edit router: http.Router<Text>) {
+  router.with(
+    http.Options { max_body: 1 << 20 },
+    group => group.read("POST /thermometers/:id/temperatures", answer),
+  )
+}
+
+// These aren't read as floats, or one that's too large for a float would refuse the whole run.
+type Values = List<json.Number> where 1 <= it.size <= 10_000, "must have 1 to 10,000 numbers"
+
+data Run { ohms: Values?, ratios: Values?, water_ohms: Ohms?, subrange: Subrange? }
+  where (ohms is none) != (ratios is none), "a run needs either ohms or ratios",
+    water_ohms is none or ohms is not none, "water_ohms can only be sent with ohms"
+
+Run is Json { null_is_none = false }
+
+data RunReply { serial: Text, revision: Int, water_ohms: Ohms?, items: List<Item> }
+RunReply is Json { writes_null = true }
+
+// It has either `error` or all of the others.
+data Item is Json {
+  ratio: Ratio? = none,
+  subrange: Subrange? = none,
+  kelvin: Kelvin? = none,
+  celsius: Celsius? = none,
+  error: Text? = none,
+}
+
+fn answer(caller: SignedIn<Text>, request: Request, id: Str, run: http.Later<Run>) -> RunReply {
+  conversions.refuse_unknown_names(request, [])
+  convert(caller, request, id, run.read())
+}
+
+fn convert(caller: SignedIn<Text>, request: Request, id: Str, run: Run) -> RunReply {
+  Current { serial, calibration } = current.look_up(caller, request, id)
+  water_ohms: Ohms? = if run.ohms is none {
+    none
+  } else {
+    resistance.checked_divisor(run.water_ohms, calibration.snapshot.water_ohms)
+  }
+
+  values = run.ohms else run.ratios else panic("a run has ohms or ratios")
+  items = values.map(value => item_for(calibration, run, value))
+  RunReply { serial, revision: calibration.snapshot.revision, water_ohms, items }
+}
+
+fn item_for(calibration: Calibration, run: Run, value: json.Number) -> Item {
+  measurement = run.measurement(value) else return Item { error: "bad_request" }
+  found = conversions.temperature(calibration, measurement, run.subrange) catch refusal {
+    return Item { error: refusal.client_code() }
+  }
+
+  Item {
+    ratio: found.derived.ratio,
+    subrange: found.subrange,
+    kelvin: found.kelvin,
+    celsius: found.celsius,
+  }
+}
+
+// Returns none unless the value is finite and above 0.
+fn Run.measurement(self, value: json.Number) -> Measurement? {
+  number = try value.float()
+  if @ohms is none { :ratio(try Ratio.of(number)) } else { :ohms(try Ohms.of(number), @water_ohms) }
+}
