@@ -1102,6 +1102,176 @@ test "a run has one list of numbers, and no unknown name" with scenarios {
   })
 }
 
+// Most values are somewhere on the scale, and the rest are any number at all.
+type Thousandths = Int where 0 <= it <= 4_400
+type Finite = F64 where it.is_finite()
+type RunValue = on_scale(Thousandths) | stray(Finite)
+type RunValues = List<RunValue> where 1 <= it.size <= 12
+type Units = ratios | ohms | ohms_by_fresh_water
+
+test "each value of a run gets what it gets alone" (
+  values: RunValues,
+  units: Units,
+  subrange: Subrange?,
+  withdrawn: its90.Point,
+) with scenarios {
+  set_time_limit(2m)
+  with_server(() => {
+    staff = log_in("admin")
+    path = register(staff, sign_up("ann"))
+    for point, ratio in model.all_ratios() { _ = record(staff, path, point.name, "{ratio}") }
+    _ = staff.delete("{path}/points/{withdrawn.name}")
+    _ = record_ohms(staff, path, "water", "25.5")
+
+    (list, name, scale) = if units is :ratios {
+      ("ratios", "ratio", 1.0)
+    } else {
+      ("ohms", "ohms", 25.5)
+    }
+
+    numbers = values.map(value => match value {
+      :on_scale(thousandths) => F64(thousandths) / 1000.0 * scale
+      :stray(number) => F64(number)
+    })
+
+    var body = json.object().put(list, numbers), more = ""
+    if units is :ohms_by_fresh_water {
+      body = body.put("water_ohms", F64(25.51))
+      more.add("&water_ohms=25.51")
+    }
+
+    if subrange is some(named) {
+      body = body.put("subrange", named.name)
+      more.add("&subrange={named.name}")
+    }
+
+    reply = run(staff, path, body.finish())
+    expect reply.int_at("items.size") == numbers.size
+    for i, number in numbers {
+      alone = staff.get("{path}/temperature?{name}={json.encode(number).percent_encode()}{more}")
+      if alone.status() != 200 {
+        expect reply.json_at("items.{i}") == "\{\"error\":{alone.json_at("error")}}"
+        continue
+      }
+
+      expect names_at(reply, "items.{i}") == ["ratio", "subrange", "kelvin", "celsius"]
+      expect reply.int_at("revision") == alone.int_at("revision")
+      expect number_at(reply, "items.{i}.ratio")
+        == if units is :ratios { number } else { number_at(alone, "ratio") }
+      for field in ["subrange", "kelvin", "celsius"] {
+        expect reply.json_at("items.{i}.{field}") == alone.json_at(field)
+      }
+    }
+  })
+}
+
+// Resistances at the water point, in milliohms. Each is within 0.1% of those beside it, and no
+// other.
+table Water | milliohms: Int {
+  lower     | 25_480
+  middle    | 25_500
+  higher    | 25_520
+}
+
+fn Water.ohms(self) -> F64 { F64(@milliohms) / 1000.0 }
+
+fn Water.is_slip(self, present: Water?) -> Bool {
+  present is some(known) and (@milliohms - known.milliohms).abs() * 1000 > known.milliohms
+}
+
+type OhmsStep = water(Water) | water_as_ratio | withdraw_water | gallium(Water?) | restart
+type OhmsSteps = List<OhmsStep> where it.size <= 12
+
+test "after any history, ohms are divided by the latest water reading, and no reading changes" (
+  steps: OhmsSteps,
+) with scenarios {
+  set_time_limit(2m)
+  with_server(() => {
+    staff = log_in("admin")
+    path = register(staff, sign_up("ann"))
+    var present: Water? = none, recorded = List<Text>()
+    for step in steps {
+      reply = match step {
+        :water(water) => {
+          reply = record_ohms(staff, path, "water", "{water.ohms()}")
+          expect is_refused(reply, 422, "implausible") == water.is_slip(present)
+          if not water.is_slip(present) { present = water }
+          reply
+        }
+        :water_as_ratio => {
+          present = none
+          record(staff, path, "water", "1")
+        }
+        :withdraw_water => {
+          present = none
+          staff.delete("{path}/points/water")
+        }
+        :gallium(fresh) => {
+          more = fresh.map(water => ",\"water_ohms\":{water.ohms()}") else ""
+          reply = record_ohms(staff, path, "gallium", "28.5123", more)
+          match fresh else present {
+            none => expect is_refused(reply, 422, "no_water_resistance")
+            some(water) if water.is_slip(present) => expect is_refused(reply, 422, "implausible")
+            some(water) => expect number_at(reply, "ratio") == 28.5123 / water.ohms()
+          }
+
+          reply
+        }
+        :restart => {
+          power_loss()
+          start([])
+          continue
+        }
+      }
+
+      if reply.status() < 300 { recorded.push(reply.body) }
+      expect staff.get("{path}/readings").json_at("items") == "[{recorded.join(",")}]"
+
+      water_ohms = json.encode(present.map(water => water.ohms()))
+      expect staff.get("{path}/fits").json_at("water_ohms") == water_ohms
+      ran = run(staff, path, `{"ohms":[28.05]}`)
+      if present is none {
+        expect is_refused(ran, 422, "no_water_resistance")
+      } else {
+        expect ran.json_at("water_ohms") == water_ohms and ran.int_at("revision") == recorded.size
+      }
+    }
+  })
+}
+
+// Returns the replies to a conversion and a run.
+fn ask_in_ohms(client: TestClient, path: Str) -> List<Text> {
+  [client.get("{path}/temperature?ohms=38.25").body, run(client, path, `{"ohms":[30,60]}`).body]
+}
+
+test "while readings are recorded, a reply's divisor and fits are those of its revision"
+    with scenarios {
+  with_server(() => {
+    (staff, ann) = (log_in("admin"), sign_up("ann"))
+    (path, twin) = (ohms_thermometer(staff, ann), ohms_thermometer(staff, ann))
+    changes = [("water", "25.51"), ("tin", "48.29"), ("water", "25.52")]
+
+    // The twin gets the same readings in peace, and shows each revision's replies.
+    var expected = ask_in_ohms(staff, twin)
+    for (point, ohms) in changes {
+      expect record_ohms(staff, twin, point, ohms).status() == 201
+      expected.append(ask_in_ohms(staff, twin))
+    }
+
+    seen = simulate(only: [], () => tasks.map_index(3, i => {
+      var bodies = List<Text>()
+      for (point, ohms) in changes {
+        if i == 0 { expect record_ohms(staff, path, point, ohms).status() == 201 }
+        bodies.append(ask_in_ohms(ann.client, path))
+      }
+
+      bodies
+    }))
+
+    for bodies in seen { expect bodies.all(body => expected.has(body)) }
+  })
+}
+
 const scan: [u8] = ['%', 'P', 'D', 'F', 0, 255, 13, 10, 200]
 
 fn attach(staff: TestClient, path: Str, name: Str = "scan.pdf", bytes: [u8] = scan) -> Reply {

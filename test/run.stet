@@ -1,5 +1,5 @@
 // Runs the built server on real sockets and files: a thermometer that's measured at every point,
-// the largest certificate, a kill, and the limits on certificates.
+// the largest certificate, a kill, the largest run, and the limits on certificates.
 import exec
 import json { Json }
 import settings
@@ -11,8 +11,11 @@ data Session is Json { token: Text }
 data Saved is Json { id: Text }
 data Reading is Json { point: Text, ratio: F64 }
 data Temperature is Json { revision: Int, kelvin: F64 }
+data Item is Json { kelvin: F64 }
+data Run is Json { items: List<Item> }
 
 const largest_certificate = 100 << 20
+const longest_run = 10_000
 const largest_total = 1 << 30
 const admin = Login { name: "admin", password: "a long password" }
 
@@ -50,6 +53,18 @@ fn start() -> exec.Child {
   :started(server) = exec.start(program, options) else panic("the server didn't start")
   if Exec.stream(server, :output)?.next() is none { panic("the server didn't start") }
   server
+}
+
+// The run goes round the fixed points, with enough digits in each to fill most of its 1 MiB.
+fn try_longest_run(api: web.Client, id: Str) {
+  // Dividing by a power of two gives each point's ratio back exactly.
+  _ = api.post("/thermometers/{id}/readings", :json(`{"point":"water","ohms":32}`))
+  ohms = List.filled_by(longest_run, i => (points[i % points.size].1 * 32.0).to_fixed(99))
+  body = "\{\"ohms\":[{ohms.join(",")}]}".pad_end(1 << 20)
+  run = api.post_json<Run>("/thermometers/{id}/temperatures", body)
+  if run.items != List.filled_by(longest_run, i => Item { kelvin: points[i % points.size].2 }) {
+    panic("the run didn't give each point's temperature")
+  }
 }
 
 // Fails the script unless an attempt to attach these bytes gets this status.
@@ -108,6 +123,8 @@ fn main() {
       panic("{point} gave {found.kelvin}")
     }
   }
+
+  try_longest_run(api, id)
 
   download = api.request("/thermometers/{id}/certificates/{certificate}", web.Request {
     max_body: largest_certificate,
