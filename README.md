@@ -155,18 +155,29 @@ Proved:
 - A conversion succeeds only if its subrange has a ratio at every required point. Its result lies
   between that subrange's lowest and highest points, and its ratio between the two measured there.
 - No fit or temperature rests on an implausible ratio, whenever it was recorded. The function that
-  records a reading for staff takes every plausible ratio, and saves nothing for any other.
+  saves a reading for staff takes every plausible ratio, and saves nothing for any other.
 - A ratio that a subrange covers is accepted, and gets the temperature on that subrange's curve. A
   subrange covers it if it's fitted, and both the ratio and that temperature are between its ends.
   With no subrange named, the first that covers it is used. A refusal has the true reason.
 - A fitted subrange converts the ratio at each of its points to that point's temperature, apart from
   hydrogen in `neon_water`, which is below its range.
-- Once it has a thermometer's fits, the route accepts all that they cover. Its reply holds that
-  subrange and temperature, in kelvin and in Celsius, and the revision it rests on.
+- Once it has a thermometer's fits and a ratio, the route accepts all that they cover. Its reply holds
+  that subrange and temperature, in kelvin and in Celsius, and the revision it rests on.
+- Ohms are divided by the `water_ohms` that were sent, or else by the water resistance of the very
+  revision whose fits convert them, and the reply gives that divisor. They come to a ratio unless the
+  divisor is missing or implausible, or the quotient isn't finite and above 0.
+- The water resistance is the ohms of the latest water reading. While there is one, a `water_ohms` or a
+  new water reading in ohms passes the check just if it's within 0.1% of it, give or take a part in a
+  billion. So a `water_ohms` can't move a ratio by more than 0.101%. Those figures are proved for
+  resistances from a nano-ohm to a gigaohm.
+- A run has an item for each value, in order, and all from the revision that it gives. A value that's
+  finite and above 0 gets its temperature or its refusal from the same function as it would alone, and
+  any other gets `bad_request`. Once it has the fits, only a bad divisor refuses a run.
 - A ratio at any other point makes no difference to a subrange's fit, or to whether it has one.
 - Fits are made from the latest reading at each point, and a withdrawn point counts as unmeasured.
   Each request reads those afresh, and a new reading is always later than the others.
-- A new reading has the point and the ratio that were sent, and goes under the thermometer named.
+- A new reading has the point, and the ratio or the ohms, that were sent, and goes under the thermometer
+  named. Its ohms are divided and checked by the readings as they stand when it's saved.
 - No route changes or removes a reading, and only staff change thermometers, readings or certificates.
 - The function that applies a `PUT` changes a customer only if `customer` was given, and only for the
   thermometer named.
@@ -192,7 +203,8 @@ Checked at run time:
   0.005 mK.
 - A fit is kept only if its curve rises at each of 500 steps, by more than half as much as at the
   steps beside it. That such a curve never turns back inside a step is only tested.
-- A fit from the cache is used only if it was made from the revision and ratios that were just read.
+- A fit from the cache is used only if it was made from the revision, ratios and water resistance that
+  were just read.
 
 Only tested:
 - The scale's constants, and each subrange's points and terms. NOTES.md has a caution about them.
@@ -204,7 +216,11 @@ Only tested:
   routes change no customer.
 - That no reply to another customer, including a list, changes when a thermometer is registered,
   measured or given a certificate.
-- That a conversion with an unknown name in its query is refused.
+- That a conversion or a run with an unknown name is refused, and the limits on a run's size.
+- Which refusal a bad resistance gets, and that a 400, 401, 403 or 404 comes before a 422.
+- That a resistance exactly 0.1% away is accepted, and that readings and fits show their ohms.
+- That data from before ohms were kept still opens. The test saves such readings by a stand-in for the
+  earlier release.
 - That each removal of a certificate is logged once, and a refused one never. A crash at that moment
   can lose the line, as NOTES.md says.
 - That a download stops when its reader loses access, and otherwise goes on.

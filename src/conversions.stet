@@ -99,6 +99,28 @@ fn convert(
     }
   }
 
+  // A reply to ohms gives their ratio and their divisor, and a reply to a ratio gives neither.
+  claim every current.look_up returned now {
+    present = now.calibration.snapshot.water_ohms
+    if succeeds and question.ohms is not none {
+      result.ratio == question.ratio_for(present)
+        and result.water_ohms == (question.water_ohms else present)
+    } else if succeeds {
+      result.ratio is none and result.water_ohms is none
+    }
+  }
+
+  // It's what `temperature` gives, as each item of a run is.
+  claim every current.look_up returned now {
+    if resistance.measurement(question.ratio, question.ohms, question.water_ohms) returns sent {
+      if temperature(now.calibration, sent, question.subrange) returns found {
+        succeeds and result.subrange == found.subrange and result.kelvin == found.kelvin
+      } else {
+        temperature(now.calibration, sent, question.subrange) fails refusal and fails refusal
+      }
+    }
+  }
+
   claim if succeeds { result.celsius.units == result.kelvin.units - 27_315_000 }
 
   measurement = resistance.measurement(question.ratio, question.ohms, question.water_ohms)

@@ -50,6 +50,14 @@ fn record(caller: Staff<Text>, request: Request, id: Str, new: NewReading) -> Re
       and identical(saved?.ohms, new.ohms)
   }
 
+  // It's worked out from the water resistance in the very state that it's added to.
+  claim before append(state, _, _, _, saved) {
+    access.open(state, http.caller_of_staff(caller), id) returns opened
+      and resistance.measurement(new.ratio, new.ohms, new.water_ohms) returns sent
+      and sent.derive_at(new.point, current.water_resistance(state, opened)) returns derived
+      and identical(saved, some(derived))
+  }
+
   measurement = resistance.measurement(new.ratio, new.ohms, new.water_ohms)
   database.write(request, caller, (state, tx) => {
     // This is read in the change, so that no other water reading can come between.

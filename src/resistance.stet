@@ -9,6 +9,9 @@ pub type Measurement = ratio(Ratio) | ohms(ohms: Ohms, water_ohms: Ohms?)
 
 // Fails with 400 unless these fields of a request make one measurement.
 pub fn measurement(ratio: Ratio?, ohms: Ohms?, water_ohms: Ohms?) -> Measurement {
+  claim succeeds
+    == if ohms is none { ratio is not none and water_ohms is none } else { ratio is none }
+
   if ohms is some(given) {
     if ratio is not none { fail bad_field("ohms", "can't be sent with a ratio") }
     return :ohms(given, water_ohms)
@@ -29,6 +32,17 @@ pub data Derived { ratio: Ratio, ohms: Ohms? = none, water_ohms: Ohms? = none }
 
 // `present` is the thermometer's water resistance.
 pub fn Measurement.derive(self, present: Ohms?) -> Derived {
+  claim if self is :ratio(ratio) { succeeds and identical(result, Derived { ratio }) }
+  claim if self is :ohms(ohms, given) {
+    if (given else present) is some(by)
+        and Ratio.of(ohms / by) is some(ratio)
+        and is_allowed(by, present) {
+      succeeds and identical(result, Derived { ratio, ohms, water_ohms: by })
+    } else {
+      fails
+    }
+  }
+
   match self {
     :ratio(ratio) => Derived { ratio }
     :ohms(ohms, given) => {
@@ -45,6 +59,16 @@ pub fn Measurement.derive(self, present: Ohms?) -> Derived {
 
 // The same for a fixed point's reading. Ohms at the water point aren't divided.
 pub fn Measurement.derive_at(self, point: Point, present: Ohms?) -> Derived {
+  claim if point is :water and self is :ohms(ohms, _) {
+    if is_allowed(ohms, present) {
+      succeeds and identical(result, Derived { ratio: 1.0, ohms })
+    } else {
+      fails
+    }
+  } else {
+    if @derive(present) returns derived { succeeds and identical(result, derived) } else { fails }
+  }
+
   if point is :water and self is :ohms(ohms, _) {
     check_drift(ohms, present)
     return Derived { ratio: 1.0, ohms }
@@ -74,7 +98,32 @@ fn divisor(given: Ohms?, present: Ohms?) -> Ohms {
 // as they're read, so without the extra 4e-16, 25.5255 would be more than 0.1% from 25.5.
 const drift_share = 0.001 + 4e-16
 
-fn is_near(fresh: Ohms, present: Ohms) -> Bool { (fresh - present).abs() <= drift_share * present }
+fn is_near(fresh: Ohms, present: Ohms) -> Bool {
+  // The bound is 0.1% on each side, give or take rounding.
+  claim if 1e-9 <= present <= 1e9 and fresh <= 1e12 {
+    if result {
+      0.998_999_999 * present <= fresh <= 1.001_000_001 * present
+    } else {
+      fresh < 0.999_000_001 * present or fresh > 1.000_999_999 * present
+    }
+  }
+
+  (fresh - present).abs() <= drift_share * present
+}
+
+pub spec fn is_allowed(fresh: Ohms, present: Ohms?) -> Bool {
+  known = present else return true
+  is_near(fresh, known)
+}
+
+// Whatever `water_ohms` says, a slip in it can't move a ratio by much more than 0.1%.
+pub proof fn slips_are_small(ohms: Ohms, given: Ohms, present: Ohms) {
+  require 1e-9 <= ohms <= 1e9, 1e-9 <= present <= 1e9, given <= 1e12
+
+  claim if Measurement.ohms(ohms, given).derive(present) returns derived {
+    0.998_99 * ohms <= derived.ratio * present <= 1.001_01 * ohms
+  }
+}
 
 // Fails if `fresh` is too far from the thermometer's water resistance to be drift. If it has none,
 // there's nothing to check against.

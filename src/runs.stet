@@ -38,11 +38,44 @@ data Item is Json {
 }
 
 fn answer(caller: SignedIn<Text>, request: Request, id: Str, run: http.Later<Run>) -> RunReply {
+  // This only adds a check before `convert`, so the claims there are the route's.
+  claim before convert(_, _, to, asked) {
+    to == id and any http.Later<Run>.read(_) returned sent { identical(sent, asked) }
+  }
+
+  claim every convert returned reply { succeeds and identical(result, reply) }
+  claim if succeeds { convert returned _ }
+
   conversions.refuse_unknown_names(request, [])
   convert(caller, request, id, run.read())
 }
 
 fn convert(caller: SignedIn<Text>, request: Request, id: Str, run: Run) -> RunReply {
+  // There's an item for each value, in order, and they all come from the reply's revision.
+  claim if succeeds {
+    any current.look_up(_, _, asked) returned now {
+      asked == id
+        and result.revision == now.calibration.snapshot.revision
+        and (run.ohms else run.ratios) is some(sent)
+        and result.items.size == sent.size
+        and every i, value in sent {
+          identical(result.items[i], item_for(now.calibration, run, value))
+        }
+    }
+  }
+
+  // The reply gives the divisor, and nothing but a bad divisor refuses a run.
+  claim every current.look_up returned now {
+    present = now.calibration.snapshot.water_ohms
+    if run.ohms is none {
+      succeeds and result.water_ohms is none
+    } else if (run.water_ohms else present) is some(by) and resistance.is_allowed(by, present) {
+      succeeds and result.water_ohms == by
+    } else {
+      fails
+    }
+  }
+
   Current { serial, calibration } = current.look_up(caller, request, id)
   water_ohms: Ohms? = if run.ohms is none {
     none
@@ -56,6 +89,29 @@ fn convert(caller: SignedIn<Text>, request: Request, id: Str, run: Run) -> RunRe
 }
 
 fn item_for(calibration: Calibration, run: Run, value: json.Number) -> Item {
+  // A value gets what the route for one value gives for it.
+  claim if value.float() is some(number) and number > 0.0 and number.is_finite() {
+    alone: Measurement = if run.ohms is none {
+      :ratio(number)
+    } else {
+      :ohms(number, run.water_ohms)
+    }
+
+    if conversions.temperature(calibration, alone, run.subrange) returns found {
+      result == Item {
+        ratio: found.derived.ratio,
+        subrange: found.subrange,
+        kelvin: found.kelvin,
+        celsius: found.celsius,
+      }
+    } else {
+      conversions.temperature(calibration, alone, run.subrange) fails refusal
+        and result == Item { error: refusal.client_code() }
+    }
+  } else {
+    result == Item { error: "bad_request" }
+  }
+
   measurement = run.measurement(value) else return Item { error: "bad_request" }
   found = conversions.temperature(calibration, measurement, run.subrange) catch refusal {
     return Item { error: refusal.client_code() }
