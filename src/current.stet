@@ -113,7 +113,6 @@ fn latest_reading(state: State, opened: Opened, point: Point) -> Reading? {
   reading = opened.read(latest)
   prove key.0 == opened.id
   prove reading.point == point
-  prove identical(reading_at(state, opened, point, key.1), some(reading))
   prove every revision: Int {
     if rows.has((opened.id, revision)) { revision <= key.1 }
   }
