@@ -1,7 +1,7 @@
 import ./model { Model }
 
-fn calibrated(take ratios: Ratios) -> Calibration {
-  Calibration(Snapshot { thermometer: "t1", revision: ratios.size, ratios, water_ohms: none })
+fn calibrated(take ratios: Ratios, water_ohms: Ohms? = none) -> Calibration {
+  Calibration(Snapshot { thermometer: "t1", revision: ratios.size, ratios, water_ohms })
 }
 
 type Thousandths = Int where 0 <= it <= 1000
@@ -153,7 +153,10 @@ test "a point that's missing or absurd affects only the subranges that require i
 }
 
 // The cache keeps a calibration as JSON, and no proof sees through it.
-test "a calibration comes back from the cache as it went in" (changes: List<(Point, Ratio?)>) {
+test "a calibration comes back from the cache as it went in" (
+  changes: List<(Point, Ratio?)>,
+  water_ohms: Ohms?,
+) {
   var ratios = model.all_ratios()
   for (point, change) in changes {
     match change {
@@ -162,6 +165,6 @@ test "a calibration comes back from the cache as it went in" (changes: List<(Poi
     }
   }
 
-  calibration = calibrated(ratios)
+  calibration = calibrated(ratios, water_ohms)
   expect json.decode<Calibration>(json.encode(calibration)) == calibration
 }
