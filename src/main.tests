@@ -1272,6 +1272,25 @@ test "while readings are recorded, a reply's divisor and fits are those of its r
   })
 }
 
+// This is much shorter than the last, so that the simulation tries many more orders.
+test "a reply that races a new water reading is wholly from before it, or from after"
+    with scenarios {
+  is_run = each(false, true)
+  with_server(() => {
+    staff = log_in("admin")
+    path = ohms_thermometer(staff, sign_up("ann"))
+    before = ask_in_ohms(staff, path)
+    replies = simulate(only: [], () => tasks.map_index(2, i => {
+      if i == 0 { return record_ohms(staff, path, "water", "25.51") }
+      if is_run { return run(staff, path, `{"ohms":[30,60]}`) }
+      staff.get("{path}/temperature?ohms=38.25")
+    }))
+
+    expect replies[0].status() == 201
+    expect (before + ask_in_ohms(staff, path)).has(replies[1].body)
+  })
+}
+
 const scan: [u8] = ['%', 'P', 'D', 'F', 0, 255, 13, 10, 200]
 
 fn attach(staff: TestClient, path: Str, name: Str = "scan.pdf", bytes: [u8] = scan) -> Reply {
