@@ -1,6 +1,10 @@
 # Notes
 
 ## Open questions
+- **Is it right to refuse a table that has a row outside its subrange?** The ticket has the rows run
+  from `from_celsius` to `to_celsius`, and doesn't mention the subrange's ends. Rule 2 forbids such a
+  row, so the whole table gets 422 `out_of_range`, and isn't cut short or extrapolated. That includes
+  a row at 0 °C by a subrange that starts at water's 0.01 °C.
 - **Are the scale's constants right?** They were written without the published text at hand, and
   haven't been compared with it. They agree with the scale's table of reference ratios and with its
   inverse functions, which were written the same way, so compare src/its90.stet with the text before
@@ -21,6 +25,9 @@
     gives.
 11. Unless I send `water_ohms`, my ohms are divided by the water resistance of the very revision whose
     fits convert them.
+12. Each row of a table lies on its subrange's fitted curve, within the tolerance. Rules 1, 2, 5 and 8
+    hold for a row as they do for a conversion.
+13. A table's ratios and its water resistance all come from the one revision that it gives.
 
 ## Other rules
 - The scale is ITS-90, with its fixed points, subranges and deviation functions.
@@ -46,9 +53,13 @@
   left out.
 - A conversion of a ratio just past an end point's is refused, even if its temperature would round to
   that point's.
-- An unknown name in the query of a conversion or a run is reported ahead of a bad value or a 404.
-  Other routes ignore a query's unknown names. A `from` that isn't one of that list's cursors gets the
-  first page.
+- Only a table's rows have to be within its subrange, so `to_celsius` may be past the end if no row
+  is. A subrange that isn't fitted is reported ahead of a row that's outside it.
+- A table gets 422 `implausible` if the water resistance is so absurd that a row's ohms wouldn't be a
+  finite number above 0.
+- An unknown name in the query of a conversion, a run or a table is reported ahead of a bad value or a
+  404. Other routes ignore a query's unknown names. A `from` that isn't one of that list's cursors gets
+  the first page.
 - Temperatures are rounded to five decimals. Coefficients aren't rounded.
 - Withdrawing a point makes a new revision, even if the point had no reading.
 - A thermometer is never removed, and two may share a serial, which has up to 200 bytes.
