@@ -1,6 +1,6 @@
 // All of a thermometer's fits, and the conversions that they allow.
 import json { Json }
-import ./fitting { Outcome, Ratios }
+import ./fitting { Fit, Outcome, Ratios }
 import ./its90 { Kelvin, Point, Ratio }
 import ./resistance { Ohms }
 import ./subranges { required_points, Subrange }
@@ -155,11 +155,13 @@ fn Calibration.convert_by(self, subrange: Subrange, ratio: Ratio) -> Conversion 
     result.subrange == subrange and @covered(subrange, ratio) == result.kelvin
   }
 
+  Conversion { subrange, kelvin: @fit(subrange).convert(ratio) else fail Refusal.out_of_range }
+}
+
+// Fails with the reason, if the subrange isn't fitted.
+pub fn Calibration.fit(self, subrange: Subrange) -> read Fit {
   match @outcomes[Int(subrange)] {
-    :fitted(fit) => Conversion {
-      subrange,
-      kelvin: fit.convert(ratio) else fail Refusal.out_of_range,
-    }
+    :fitted(made) => made
     :incomplete(missing) => fail Refusal.incomplete(missing)
     :inconsistent => fail Refusal.inconsistent
   }

@@ -152,6 +152,78 @@ test "a point that's missing or absurd affects only the subranges that require i
   }
 }
 
+test "a temperature's ratio is the made-up thermometer's, to twelve digits" (
+  subrange: Subrange,
+  part: Thousandths,
+) {
+  (low, high) = (subrange.lowest.kelvin.units, subrange.highest.kelvin.units)
+  kelvin = Kelvin.units(low + (high - low) * part / 1000)
+  thermometer = Model { subrange }
+  expect calibrated(thermometer.ratios()).fit(subrange).ratio_at(kelvin) is some(found)
+    and (found / thermometer.ratio(kelvin) - 1.0).abs() < 1e-12
+}
+
+test "a subrange gives the recorded ratio at its own points alone, and none past its ends" {
+  (subrange, point) = (each(Subrange.all), each(Point.all))
+
+  // With this, no subrange goes through a point by luck.
+  var ratios = model.all_ratios()
+  if point is not :water { ratios[point] = ratios[point] + 1e-6 }
+  calibration = calibrated(ratios)
+  fit = calibration.fit(subrange)
+  if subrange.lowest.kelvin <= point.kelvin <= subrange.highest.kelvin {
+    is_own = required_points(subrange).has(point)
+    expect fit.ratio_at(point.kelvin) is some(found) and (found == ratios[point]) == is_own
+  } else {
+    expect fit.ratio_at(point.kelvin) is none
+  }
+
+  for kelvin in [subrange.lowest.kelvin - 0.00001, subrange.highest.kelvin + 0.00001] {
+    expect fit.ratio_at(kelvin) is none
+  }
+}
+
+// Tries temperatures all through a fitted subrange, and the nearest ones to each of its points.
+fn expect_ratios_convert_back(calibration: Calibration, subrange: Subrange) {
+  (low, high) = (subrange.lowest.kelvin.units, subrange.highest.kelvin.units)
+  var tried = List.filled_by(212, i => low + (high - low) * i / 211)
+  for point in required_points(subrange) {
+    for offset in -2..=2 { tried.push(point.kelvin.units + offset) }
+  }
+
+  var last = 0.0
+  for units in Set.of(tried).keys().filter(units => low <= units <= high).sorted() {
+    ratio = calibration.fit(subrange).ratio_at(Kelvin.units(units)) else panic("it's in range")
+    expect calibration.convert(ratio, subrange).kelvin.units == units and ratio > last
+    last = ratio
+  }
+}
+
+test "however wrong a reading is, each temperature of a fit has a ratio that converts back" {
+  subrange = each(Subrange.all)
+  point = each(required_points(subrange).filter(point => point is not :water))
+  ratios = barely_fitted(subrange, point, model.all_ratios()[point] * each(0.01, 100.0))
+  expect_ratios_convert_back(calibrated(ratios), subrange)
+}
+
+// Wide enough to reach the plausible bound at most points, and narrow enough to be fitted often.
+type Slip = Int where -100 <= it <= 100
+
+test "with every reading wrong, each temperature of a fit has a ratio that converts back" (
+  slips: [Slip; 14],
+) {
+  var ratios = model.all_ratios()
+  for i, point in Point.all {
+    right = ratios[point]
+    ratios[point] = right + F64(slips[i]) / 100.0 * min(right / 4.0, 0.03 * (right - 1.0).abs())
+  }
+
+  calibration = calibrated(ratios)
+  for subrange in Subrange.all.filter(subrange => calibration.outcome(subrange) is :fitted(_)) {
+    expect_ratios_convert_back(calibration, subrange)
+  }
+}
+
 // The cache keeps a calibration as JSON, and no proof sees through it.
 test "a calibration comes back from the cache as it went in" (
   changes: List<(Point, Ratio?)>,

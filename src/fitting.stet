@@ -68,6 +68,31 @@ pub fn Fit.convert(self, ratio: Ratio) -> Kelvin? {
   if @subrange.lowest.kelvin <= kelvin <= @subrange.highest.kelvin { kelvin } else { none }
 }
 
+// The ratio that the curve has at a temperature. Returns none if that's outside the subrange.
+pub fn Fit.ratio_at(self, kelvin: Kelvin) -> Ratio? {
+  if not (@subrange.lowest.kelvin <= kelvin <= @subrange.highest.kelvin) { return none }
+
+  // A search would miss a point's ratio in the last places, and so might pass an end.
+  if @measured.first_where(each => each.point.kelvin == kelvin) is some(own) { return own.ratio }
+
+  ratio = @search(its90.reference_ratio(kelvin))
+  if @convert(ratio) != kelvin { panic("a fitted curve rises smoothly from end to end") }
+  ratio
+}
+
+// The ratio that this thermometer has, where the ideal one has `ideal`. This halves the subrange
+// until no float is left in between, since repeating W = Wr + deviation(W) doesn't settle on every
+// curve that's fitted.
+fn Fit.search(self, ideal: F64) -> Ratio {
+  var low: F64 = subranges.ratio_at(@measured, @subrange.lowest)
+  var high: F64 = subranges.ratio_at(@measured, @subrange.highest)
+  loop {
+    middle = (low + high) / 2.0
+    if not (low < middle < high) { return low }
+    if corrected(@coefficients, middle) <= ideal { low = middle } else { high = middle }
+  }
+}
+
 pub type Outcome =
   | fitted(Fit)
   | incomplete(List<Point>)  // These required points haven't been measured.
