@@ -3,7 +3,7 @@
 An HTTP service for a calibration lab. It stores each platinum resistance thermometer's fixed-point
 readings and scanned certificates, fits its ITS-90 deviation function for every subrange whose points
 have all been measured, and converts resistances, in ohms or as ratios, to temperatures within those
-subranges.
+subranges. It also gives the table of ratios and resistances that a certificate carries.
 
 ## Running it
 
@@ -60,13 +60,14 @@ The rest are under `/thermometers/:id`.
 | `GET /fits` | staff, its customer | Shows `water_ohms`, and each subrange's coefficients or why it has none |
 | `GET /temperature?ohms=` | staff, its customer | Converts ohms, or with `?ratio=` a ratio. Add `&subrange=` to choose one |
 | `POST /temperatures` | staff, its customer | Converts a whole run, and saves nothing |
+| `GET /table` | staff, its customer | Gives a certificate's table, and saves nothing |
 | `POST /certificates?name=` | staff | Attaches the body, of up to 100 MiB |
 | `GET /certificates` | staff, its customer | Lists them |
 | `GET /certificates/:certificate` | staff, its customer | Downloads one |
 | `DELETE /certificates/:certificate` | staff | Removes one for good, and logs it |
 
-A list has `items` and `next`, and takes `limit` and `from` (the last page's `next`). Fits and
-conversions give the `revision` that they rest on, which is the number of the latest reading.
+A list has `items` and `next`, and takes `limit` and `from` (the last page's `next`). Fits, conversions
+and tables give the `revision` that they rest on, which is the number of the latest reading.
 
 Each removal of a certificate leaves this line in the log, which is standard error:
 
@@ -99,6 +100,27 @@ The reply's `items` has one item for each value, in order, and all are from the 
 `water_ohms` is the divisor, or null for ratios. An item has `ratio`, `subrange`, `kelvin` and
 `celsius`, or else only `error`, the code that the value would get alone. So a logger's dropout to 0 is
 `bad_request`, and spoils no other item. A missing or implausible divisor refuses the whole run.
+
+### Tables
+
+A table's query needs `subrange`, `from_celsius`, `to_celsius` and `step`, and the numbers have up to
+five decimals. The rows begin at `from_celsius`, and rise by exactly `step` for as long as they don't
+pass `to_celsius`. For the thermometer above:
+
+    lab "/thermometers/$id/table?subrange=water_zinc&from_celsius=100&to_celsius=300&step=100"
+
+    {"serial":"S-1042","revision":3,"subrange":"water_zinc","water_ohms":25.5,"rows":[
+      {"celsius":100.00000,"kelvin":373.15000,"ratio":1.3926802751910807,"ohms":35.51334701737256},
+      {"celsius":200.00000,"kelvin":473.15000,"ratio":1.7734893903052849,"ohms":45.22397945278476},
+      {"celsius":300.00000,"kelvin":573.15000,"ratio":2.142595349579061,"ohms":54.63618141426605}]}
+
+`ratio` is the fitted curve's, unrounded, and at one of the subrange's own points it's the one that was
+recorded. `ohms` is that times the water resistance. If there's none, `ohms` and `water_ohms` are null.
+
+A missing, blank or malformed value gets 400. So does an unknown name (`unknown_name`), a `step` that
+isn't above 0, a `to_celsius` below `from_celsius`, or more than 10,000 rows. A subrange that isn't
+fitted gets the same 422 as in a conversion. **If any row is outside the subrange, the table gets 422
+`out_of_range`.** So one by `water_zinc` can begin at 0.01 °C, but not at 0 °C.
 
 ### Plausible ratios
 

@@ -38,7 +38,10 @@ data TemperatureReply is Json {
   water_ohms: Ohms?,
 }
 
-fn to_celsius(kelvin: Kelvin) -> Celsius { Celsius.units((kelvin - 273.15).units) }
+pub fn to_celsius(kelvin: Kelvin) -> Celsius { Celsius.units((kelvin - 273.15).units) }
+
+// Returns none if it's too large for a `Kelvin`.
+pub fn to_kelvin(celsius: Celsius) -> Kelvin? { Kelvin.units(celsius.units).checked_add(273.15) }
 
 // The names are checked before the question is read, so that a misspelled `ratio` is named too.
 fn answer(
@@ -155,7 +158,7 @@ pub fn temperature(
   }
 }
 
-fn error_for(refusal: Refusal) -> error.Error {
+pub fn error_for(refusal: Refusal) -> error.Error {
   match refusal {
     :incomplete(missing) => error.new(422, lacking(missing), code: "incomplete")
     :inconsistent =>

@@ -22,6 +22,7 @@ import ./readings
 import ./roles { Role }
 import ./runs
 import ./state { database }
+import ./tables
 import ./thermometers
 
 // The only way to look inside a saved row is to pass the check in `access.open`.
@@ -40,6 +41,7 @@ fn add_routes(edit router: http.Router<Text>) {
   fits.add_routes(edit router)
   conversions.add_routes(edit router)
   runs.add_routes(edit router)
+  tables.add_routes(edit router)
   certificates.add_routes(edit router)
   router.health("/healthz", () => true)
 }

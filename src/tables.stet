@@ -1,0 +1,105 @@
+// The route that gives a certificate's table of ratios and resistances at round temperatures.
+import error
+import json { Json }
+import server/http { Request, SignedIn }
+import server/verbs { Verbs }
+import ./conversions { Celsius }
+import ./current { Current }
+import ./fitting { Fit }
+import ./its90 { Kelvin, Ratio }
+import ./resistance { Ohms }
+import ./subranges { Subrange }
+
+pub fn add_routes(edit router: http.Router<Text>) {
+  router.read("GET /thermometers/:id/table", answer)
+}
+
+type Step = Celsius where it > 0, "must be more than 0"
+
+data Layout is http.Query {
+  subrange: Subrange,
+  from_celsius: Celsius,
+  to_celsius: Celsius,
+  step: Step,
+}
+
+const max_rows = 10_000
+
+// Fails with 400 if there would be none, or too many.
+fn Layout.row_count(self) -> Int {
+  if @to_celsius < @from_celsius {
+    fail error.with_field(error.bad_request("can't be below from_celsius"), "to_celsius")
+  }
+
+  // The ends may be too far apart for a `Celsius`.
+  steps = (i128(@to_celsius.units) - @from_celsius.units) / @step.units
+  if steps >= max_rows {
+    fail error.bad_request("a table can't have more than 10,000 rows")
+  }
+
+  Int(steps) + 1
+}
+
+data TableReply {
+  serial: Text,
+  revision: Int,
+  subrange: Subrange,
+  water_ohms: Ohms?,
+  rows: List<Row>,
+}
+
+TableReply is Json { writes_null = true }
+
+data Row { celsius: Celsius, kelvin: Kelvin, ratio: Ratio, ohms: Ohms? }
+Row is Json { writes_null = true }
+
+fn answer(
+  caller: SignedIn<Text>,
+  request: Request,
+  id: Str,
+  layout: http.Later<Layout>,
+) -> TableReply {
+  conversions.refuse_unknown_names(request, ["subrange", "from_celsius", "to_celsius", "step"])
+  tabulate(caller, request, id, layout.read())
+}
+
+fn tabulate(caller: SignedIn<Text>, request: Request, id: Str, layout: Layout) -> TableReply {
+  count = layout.row_count()
+  Current { serial, calibration } = current.look_up(caller, request, id)
+  fit = calibration.fit(layout.subrange) catch refusal { fail conversions.error_for(refusal) }
+  water_ohms = calibration.snapshot.water_ohms
+
+  // The longest table takes about 0.1 s, which would hold up this core's other requests.
+  rows = request.compute(() => {
+    List.filled_by(count, i => row_at(fit, water_ohms, layout.from_celsius + layout.step * i))
+  })
+
+  TableReply {
+    serial,
+    revision: calibration.snapshot.revision,
+    subrange: layout.subrange,
+    water_ohms,
+    rows,
+  }
+}
+
+fn row_at(fit: Fit, water_ohms: Ohms?, celsius: Celsius) -> Row {
+  kelvin = conversions.to_kelvin(celsius) else fail outside(fit.subrange)
+  ratio = fit.ratio_at(kelvin) else fail outside(fit.subrange)
+  water = water_ohms else return Row { celsius, kelvin, ratio, ohms: none }
+
+  // A thermometer's first water resistance isn't checked, so it may be any size.
+  ohms = Ohms.of(ratio * water)
+    else fail error.new(422, "the water resistance is too absurd to give ohms", code: "implausible")
+  Row { celsius, kelvin, ratio, ohms }
+}
+
+fn outside(subrange: Subrange) -> error.Error {
+  lowest = conversions.to_celsius(subrange.lowest.kelvin)
+  highest = conversions.to_celsius(subrange.highest.kelvin)
+  error.new(
+    422,
+    "that subrange's rows have to be from {lowest} to {highest} Celsius",
+    code: "out_of_range",
+  )
+}
