@@ -716,6 +716,7 @@ test "a mistyped ratio that an earlier release saved is listed, and never fitted
     expect converted(staff, path, "1.5") == "4 water_zinc 401.02002"
     by_gallium = "{path}/temperature?ratio=1.5&subrange=water_gallium"
     expect is_refused(staff.get(by_gallium), 422, "inconsistent")
+    expect is_refused(get_table(staff, path, "10", "20", "5", "water_gallium"), 422, "inconsistent")
     expect staff.get("{path}/readings").int_at("items.size") == 4
 
     if each(false, true) {
@@ -1490,6 +1491,69 @@ test "a table needs its four values and no other name, before any 422" with scen
   })
 }
 
+// A table's start and step are in thousandths of its subrange, so some rows fall outside.
+type Start = Int where -100 <= it <= 1_000
+type Stride = Int where 1 <= it <= 200
+type RowCount = Int where 1 <= it <= 8
+
+test "each row of a table is the made-up thermometer's, and converts back to its temperature" (
+  subrange: Subrange,
+  first: Start,
+  stride: Stride,
+  count: RowCount,
+  has_slack: Bool,
+) with scenarios {
+  set_time_limit(2m)
+  with_server(() => {
+    (staff, thermometer) = (log_in("admin"), Model { subrange })
+    path = model_thermometer(staff, thermometer)
+    expect record_ohms(staff, path, "water", "25.5").status() == 201
+
+    (low, high) = (subrange.lowest.kelvin, subrange.highest.kelvin)
+    step = Kelvin.units((high - low).units * stride / 1000)
+    from = low + Kelvin.units((high - low).units * first / 1000)
+    kelvins = List.filled_by(count, i => from + step * i)
+    last = kelvins[count - 1]
+    to = if has_slack { last + step - 0.00001 } else { last }
+    reply = get_table(staff, path, "{from - 273.15}", "{to - 273.15}", "{step}", subrange.name)
+    if from < low or last > high {
+      expect is_refused(reply, 422, "out_of_range")
+      return
+    }
+
+    expect reply.text_at("subrange") == subrange.name and reply.int_at("rows.size") == count
+    for i, kelvin in kelvins {
+      ratio = number_at(reply, "rows.{i}.ratio")
+      expect (ratio / thermometer.ratio(kelvin) - 1.0).abs() < 1e-12
+      expect number_at(reply, "rows.{i}.ohms") == ratio * 25.5
+      expect reply.json_at("rows.{i}.kelvin") == "{kelvin}"
+
+      back = staff.get("{path}/temperature?subrange={subrange.name}&ratio={ratio}")
+      for field in ["kelvin", "celsius"] {
+        expect reply.json_at("rows.{i}.{field}") == back.json_at(field)
+      }
+    }
+  })
+}
+
+test "a table that races new readings is wholly from the revision that it gives" with scenarios {
+  with_server(() => {
+    (staff, ann) = (log_in("admin"), sign_up("ann"))
+    path = ohms_thermometer(staff, ann)
+    seen = simulate(only: [], () => tasks.map_index(2, i => {
+      if i == 0 {
+        expect record_ohms(staff, path, "water", "25.5012").status() == 201
+        expect record(staff, path, "tin", "1.8927").status() == 201
+      }
+
+      at_100_celsius(ann.client, path)
+    }))
+
+    expect seen[0] == "5 1.3927568 35.51697"
+    expect seen[1] is "3 1.3926803 35.51335" | "4 1.3926803 35.51502" | "5 1.3927568 35.51697"
+  })
+}
+
 const scan: [u8] = ['%', 'P', 'D', 'F', 0, 255, 13, 10, 200]
 
 fn attach(staff: TestClient, path: Str, name: Str = "scan.pdf", bytes: [u8] = scan) -> Reply {
@@ -1626,7 +1690,8 @@ test "a thermometer that's given to another customer takes its records with it" 
     (staff, ann, bo) = (log_in("admin"), sign_up("ann"), sign_up("bo"))
     path = zinc_thermometer(staff, ann)
     file = "/certificates/{attach(staff, path).text_at("id")}"
-    parts = ["", "/readings", "/fits", "/temperature?ratio=1.5", "/certificates", file]
+    rows = "/table?{table_query("100", "400", "100")}"
+    parts = ["", "/readings", "/fits", "/temperature?ratio=1.5", rows, "/certificates", file]
     for part in parts { expect ann.client.get("{path}{part}").status() == 200 }
 
     expect bo.client.put(path, details("S-2", bo.id)).status() == 403
@@ -1988,6 +2053,9 @@ test "nobody else can tell that Ann's thermometer has a fit or a certificate" wi
     for query in ["ratio=1.1", "ohms=28.05", "ohms=28.05&water_ohms=25.05"] {
       worlds.also_get(["{anns}/temperature?{query}", "{bos}/temperature?{query}"])
     }
+
+    layout = table_query("10", "20", "5", "water_gallium")
+    worlds.also_get(["{anns}/table?{layout}", "{bos}/table?{layout}"])
   })
 }
 

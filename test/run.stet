@@ -1,5 +1,5 @@
 // Runs the built server on real sockets and files: a thermometer that's measured at every point,
-// the largest certificate, a kill, the largest run, and the limits on certificates.
+// the largest certificate, a kill, the largest run and table, and the limits on certificates.
 import exec
 import json { Json }
 import settings
@@ -13,9 +13,12 @@ data Reading is Json { point: Text, ratio: F64 }
 data Temperature is Json { revision: Int, kelvin: F64 }
 data Item is Json { kelvin: F64 }
 data Run is Json { items: List<Item> }
+data Row is Json { kelvin: F64, ratio: F64, ohms: F64 }
+data Table is Json { rows: List<Row> }
 
 const largest_certificate = 100 << 20
 const longest_run = 10_000
+const longest_table = 10_000
 const largest_total = 1 << 30
 const admin = Login { name: "admin", password: "a long password" }
 
@@ -64,6 +67,24 @@ fn try_longest_run(api: web.Client, id: Str) {
   run = api.post_json<Run>("/thermometers/{id}/temperatures", body)
   if run.items != List.filled_by(longest_run, i => Item { kelvin: points[i % points.size].2 }) {
     panic("the run didn't give each point's temperature")
+  }
+}
+
+// This subrange has the most terms, and so takes longest. The table begins at the hydrogen point.
+fn try_longest_table(api: web.Client, id: Str) {
+  Table { rows } = api.get_json<Table>(
+    "/thermometers/{id}/table?subrange=hydrogen_water&from_celsius=-259.3467&to_celsius=-9.35&step=0.025"
+  )
+
+  (_, ratio, kelvin) = points[0]
+  if rows.size != longest_table or rows[0] != Row { kelvin, ratio, ohms: ratio * 32.0 } {
+    panic("the table didn't have its rows")
+  }
+
+  ratios = json.object().put("ratios", rows.map(row => row.ratio)).put("subrange", "hydrogen_water")
+  run = api.post_json<Run>("/thermometers/{id}/temperatures", ratios.finish())
+  if run.items != rows.map(row => Item { kelvin: row.kelvin }) {
+    panic("the table's ratios didn't convert back to its temperatures")
   }
 }
 
@@ -125,6 +146,7 @@ fn main() {
   }
 
   try_longest_run(api, id)
+  try_longest_table(api, id)
 
   download = api.request("/thermometers/{id}/certificates/{certificate}", web.Request {
     max_body: largest_certificate,
