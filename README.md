@@ -195,6 +195,11 @@ Proved:
 - A run has an item for each value, in order, and all from the revision that it gives. A value that's
   finite and above 0 gets its temperature or its refusal from the same function as it would alone, and
   any other gets `bad_request`. Once it has the fits, only a bad divisor refuses a run.
+- A table's rows begin at `from_celsius`, rise by exactly `step`, and stop at the last that doesn't pass
+  `to_celsius`. There are at most 10,000, and none is outside the subrange.
+- A table's ratios and its water resistance are from the revision that it gives, and from a subrange
+  that's fitted there. A row at one of that subrange's points has the recorded ratio. Each row's ohms
+  are its ratio times that resistance, or null if there's none.
 - A ratio at any other point makes no difference to a subrange's fit, or to whether it has one.
 - Fits are made from the latest reading at each point, and a withdrawn point counts as unmeasured.
   Each request reads those afresh, and a new reading is always later than the others.
@@ -225,6 +230,9 @@ Checked at run time:
   0.005 mK.
 - A fit is kept only if its curve rises at each of 500 steps, by more than half as much as at the
   steps beside it. That such a curve never turns back inside a step is only tested.
+- A table's ratio is found by a search, and is used only if it converts back to its row's temperature
+  in all five decimals, which is the stated tolerance. It's proved that every row converts back. That
+  the search never misses, which would fail the request, is only tested.
 - A fit from the cache is used only if it was made from the revision, ratios and water resistance that
   were just read.
 
@@ -238,7 +246,9 @@ Only tested:
   routes change no customer.
 - That no reply to another customer, including a list, changes when a thermometer is registered,
   measured or given a certificate.
-- That a conversion or a run with an unknown name is refused, and the limits on a run's size.
+- That a conversion, a run or a table with an unknown name is refused, and the limits on a run's size.
+- That a table within a fitted subrange is given, with ratios that are right to twelve digits, and which
+  refusal any other gets.
 - Which refusal a bad resistance gets, and that a 400, 401, 403 or 404 comes before a 422.
 - That a resistance exactly 0.1% away is accepted, and that readings and fits show their ohms.
 - That data from before ohms were kept still opens. The test saves such readings by a stand-in for the

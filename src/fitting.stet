@@ -70,6 +70,12 @@ pub fn Fit.convert(self, ratio: Ratio) -> Kelvin? {
 
 // The ratio that the curve has at a temperature. Returns none if that's outside the subrange.
 pub fn Fit.ratio_at(self, kelvin: Kelvin) -> Ratio? {
+  claim (result is not none) == (@subrange.lowest.kelvin <= kelvin <= @subrange.highest.kelvin)
+  claim if result is some(ratio) { @convert(ratio) == kelvin }
+  claim if result is some(ratio) {
+    every each in @measured { each.point.kelvin != kelvin or each.ratio == ratio }
+  }
+
   if not (@subrange.lowest.kelvin <= kelvin <= @subrange.highest.kelvin) { return none }
 
   // A search would miss a point's ratio in the last places, and so might pass an end.

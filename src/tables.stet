@@ -3,12 +3,13 @@ import error
 import json { Json }
 import server/http { Request, SignedIn }
 import server/verbs { Verbs }
+import ./calibration { Calibration }
 import ./conversions { Celsius }
 import ./current { Current }
 import ./fitting { Fit }
 import ./its90 { Kelvin, Ratio }
 import ./resistance { Ohms }
-import ./subranges { Subrange }
+import ./subranges { required_points, Subrange }
 
 pub fn add_routes(edit router: http.Router<Text>) {
   router.read("GET /thermometers/:id/table", answer)
@@ -27,6 +28,14 @@ const max_rows = 10_000
 
 // Fails with 400 if there would be none, or too many.
 fn Layout.row_count(self) -> Int {
+  spec span = @to_celsius.units - @from_celsius.units
+  claim succeeds == (0 <= span < 10_000 * @step.units)
+
+  // The last row doesn't pass the end, and one more would.
+  claim if succeeds {
+    1 <= result <= 10_000 and (result - 1) * @step.units <= span < result * @step.units
+  }
+
   if @to_celsius < @from_celsius {
     fail error.with_field(error.bad_request("can't be below from_celsius"), "to_celsius")
   }
@@ -59,11 +68,44 @@ fn answer(
   id: Str,
   layout: http.Later<Layout>,
 ) -> TableReply {
+  // This only adds a check before `tabulate`, so the claims there are the route's.
+  claim before tabulate(_, _, to, asked) {
+    to == id and any http.Later<Layout>.read(_) returned sent { identical(sent, asked) }
+  }
+
+  claim every tabulate returned reply { succeeds and identical(result, reply) }
+  claim if succeeds { tabulate returned _ }
+
   conversions.refuse_unknown_names(request, ["subrange", "from_celsius", "to_celsius", "step"])
   tabulate(caller, request, id, layout.read())
 }
 
 fn tabulate(caller: SignedIn<Text>, request: Request, id: Str, layout: Layout) -> TableReply {
+  // The ratios and the water resistance are all from the revision that the reply gives.
+  claim if succeeds {
+    any current.look_up(_, _, asked) returned now {
+      asked == id
+        and result.revision == now.calibration.snapshot.revision
+        and result.subrange == layout.subrange
+        and identical(result.water_ohms, now.calibration.snapshot.water_ohms)
+        and every row in result.rows { is_from(now.calibration, layout.subrange, row) }
+    }
+  }
+
+  // Nothing is extrapolated.
+  claim if succeeds {
+    every row in result.rows {
+      result.subrange.lowest.kelvin <= row.kelvin <= result.subrange.highest.kelvin
+    }
+  }
+
+  claim if succeeds {
+    layout.row_count() returns size and result.rows.size == size and every i, row in result.rows {
+      row.celsius.units == layout.from_celsius.units + layout.step.units * i
+        and row.kelvin.units == row.celsius.units + 27_315_000
+    }
+  }
+
   count = layout.row_count()
   Current { serial, calibration } = current.look_up(caller, request, id)
   fit = calibration.fit(layout.subrange) catch refusal { fail conversions.error_for(refusal) }
@@ -81,6 +123,19 @@ fn tabulate(caller: SignedIn<Text>, request: Request, id: Str, layout: Layout) -
     water_ohms,
     rows,
   }
+}
+
+// Whether the row's ratio converts to its temperature, is the recorded one if that's at one of the
+// subrange's points, and gives the row's ohms.
+spec fn is_from(calibration: Calibration, subrange: Subrange, row: Row) -> Bool {
+  calibration.covered(subrange, row.ratio) == row.kelvin
+    and (every point in required_points(subrange) {
+      point.kelvin != row.kelvin or calibration.snapshot.ratios.get(point) == row.ratio
+    })
+    and match calibration.snapshot.water_ohms {
+      some(water) => row.ohms is some(ohms) and ohms == row.ratio * water
+      none => row.ohms is none
+    }
 }
 
 fn row_at(fit: Fit, water_ohms: Ohms?, celsius: Celsius) -> Row {
