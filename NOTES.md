@@ -55,6 +55,10 @@
   that point's.
 - Only a table's rows have to be within its subrange, so `to_celsius` may be past the end if no row
   is. A subrange that isn't fitted is reported ahead of a row that's outside it.
+- A table's number gets 400 if it's written with more than five decimals, even zeros, or is beyond about
+  ±9e13.
+- A row's ohms are a float's product, so at an end point, converting them may give a ratio that's just
+  past it, and is refused. The row's ratio always converts.
 - A table gets 422 `implausible` if the water resistance is so absurd that a row's ohms wouldn't be a
   finite number above 0.
 - An unknown name in the query of a conversion, a run or a table is reported ahead of a bad value or a
