@@ -173,66 +173,75 @@ first such name.
 
 ## What's proved, and what isn't
 
-Proved:
+Proved of fits:
+- Fits are made from the latest reading at each point, and a withdrawn point counts as unmeasured.
+  Each request looks those readings up afresh, and a new reading always becomes the latest.
+- A subrange's fit, and whether it has one, depend only on the ratios at its own points.
+- No fit or temperature rests on an implausible ratio, whenever it was recorded.
+
+Proved of conversions and runs:
 - A conversion succeeds only if its subrange has a ratio at every required point. Its result lies
   between that subrange's lowest and highest points, and its ratio between the two measured there.
-- No fit or temperature rests on an implausible ratio, whenever it was recorded. The function that
-  saves a reading for staff takes every plausible ratio, and saves nothing for any other.
-- A ratio that a subrange covers is accepted, and gets the temperature on that subrange's curve. A
-  subrange covers it if it's fitted, and both the ratio and that temperature are between its ends.
-  With no subrange named, the first that covers it is used. A refusal has the true reason.
-- A fitted subrange converts the ratio at each of its points to that point's temperature, apart from
-  hydrogen in `neon_water`, which is below its range.
-- Once it has a thermometer's fits and a ratio, the route accepts all that they cover. Its reply holds
-  that subrange and temperature, in kelvin and in Celsius, and the revision it rests on.
-- Ohms are divided by the `water_ohms` that were sent, or else by the water resistance of the very
-  revision whose fits convert them, and the reply gives that divisor. They come to a ratio unless the
-  divisor is missing or implausible, or the quotient isn't finite and above 0.
-- The water resistance is the ohms of the latest water reading. While there is one, a `water_ohms` or a
-  new water reading in ohms passes the check just if it's within 0.1% of it, give or take a part in a
-  billion. So a `water_ohms` can't move a ratio by more than 0.101%. Those figures are proved for
-  resistances from a nano-ohm to a gigaohm.
+- A subrange *covers* a ratio if it's fitted, and both the ratio and its temperature on the curve are
+  between the subrange's ends. A covered ratio is accepted, and any other is refused with the true
+  reason. With no subrange named, the first that covers it is used.
+- The reply gives that subrange, that temperature in kelvin and in Celsius, and the revision it rests on.
 - A run has an item for each value, in order, and all from the revision that it gives. A value that's
-  finite and above 0 gets its temperature or its refusal from the same function as it would alone, and
-  any other gets `bad_request`. Once it has the fits, only a bad divisor refuses a run.
-- A table's rows begin at `from_celsius`, rise by exactly `step`, and stop at the last that doesn't pass
+  finite and above 0 gets the temperature or the refusal that it would get alone, and any other gets
+  `bad_request`. Once its fits have been found, only a bad divisor refuses a whole run.
+
+Proved of ohms:
+- The water resistance is the ohms of the latest water reading.
+- Ohms are divided by the `water_ohms` that were sent, or else by the water resistance of the very
+  revision whose fits convert them, and the reply gives that divisor. They give a ratio unless the
+  divisor is missing or implausible, or the quotient isn't finite and above 0.
+- While there's a water resistance, a `water_ohms` or a new water reading in ohms is plausible if it's
+  within 0.1% of it, and otherwise isn't, give or take a part in a billion. A `water_ohms` then can't
+  move a ratio by more than 0.101%. Those figures hold from a nano-ohm to a gigaohm.
+
+Proved of any table that's given:
+- Its rows begin at `from_celsius`, rise by exactly `step`, and stop at the last that doesn't pass
   `to_celsius`. There are at most 10,000, and none is outside the subrange.
-- A table's ratios and its water resistance are from the revision that it gives, and from a subrange
-  that's fitted there. A row at one of that subrange's points has the recorded ratio. Each row's ohms
-  are its ratio times that resistance, or null if there's none.
-- A ratio at any other point makes no difference to a subrange's fit, or to whether it has one.
-- Fits are made from the latest reading at each point, and a withdrawn point counts as unmeasured.
-  Each request reads those afresh, and a new reading is always later than the others.
+- Its subrange's fit and its water resistance are both from the revision that it gives.
+- A row at one of the subrange's points has the recorded ratio. Other rows are checked at run time.
+- Each row's ohms are its ratio times the water resistance, or null if there's none.
+
+Proved of records and access:
 - A new reading has the point, and the ratio or the ohms, that were sent, and goes under the thermometer
-  named. Its ohms are divided and checked by the readings as they stand when it's saved.
+  named. Its ohms are divided and checked by the water resistance at the moment it's saved.
+- The step that saves a reading takes every plausible ratio from staff, and saves nothing for any other.
 - No route changes or removes a reading, and only staff change thermometers, readings or certificates.
-- The function that applies a `PUT` changes a customer only if `customer` was given, and only for the
+- The step that applies a `PUT` changes a customer only if `customer` was given, and only for the
   thermometer named.
-- Only an admin can give a member a role, and never the admin's.
-- A saved thermometer, reading or certificate is opened only for staff or for its customer. Any other
-  customer's look-up of it gets the same 404 as for a thermometer that doesn't exist.
+- Only an admin can change a member's role, and only to technician or customer.
+- Only staff and a thermometer's customer can read its serial, readings or certificates. Any other
+  customer who looks it up gets the same 404 as for a thermometer that doesn't exist.
 
 Where the proofs stop:
-- They trust the server library's sign-in and store, and the cache to give back what was put in it.
+- They trust the server library's accounts and store, and the cache to give back what was put in it.
 - They take the subranges' table, the reference function, the plausible ranges and the formula for a
   curve as written.
 - They don't say that any readings are fitted. Code that called them all `inconsistent` would pass.
 - They take each plausible reading as true. If it gives a possible curve, it's fitted and used, even if
   the other readings contradict it.
-- They end at the values that a handler works with, before its JSON or its error's code is written.
-- The proof of the 404 covers the look-ups that src/privacy.stet lists, and trusts each route to pass
-  the real caller. It says nothing of how long a reply takes.
-- They cover the calls that return, and don't rule out a panic, which fails that one request.
+- Those that say a ratio or a run is accepted begin after the request is read and the fits are found.
+  That those two steps succeed is only tested.
+- They end before a reply's JSON or its error's code is written. They don't cover a reply's `serial`, or
+  that `GET /fits` and the lists show what they looked up.
+- Those of who may read a thermometer trust each route to pass on the real caller. That of the 404
+  covers the look-ups that src/privacy.stet lists, and says nothing of how long a reply takes.
+- They don't rule out a panic, which is an internal error that fails that one request.
 
 Checked at run time:
 - A fit is kept only if its ratios are plausible and rise, and each converts back to its point's five
   decimals. It's proved that no fit skips those checks, and that one which passes is within the stated
-  0.005 mK.
+  0.005 mK. So a fitted subrange converts the ratio at each of its points to that point's temperature,
+  apart from hydrogen in `neon_water`, which is below its range.
 - A fit is kept only if its curve rises at each of 500 steps, by more than half as much as at the
   steps beside it. That such a curve never turns back inside a step is only tested.
-- A table's ratio is found by a search, and is used only if it converts back to its row's temperature
-  in all five decimals, which is the stated tolerance. It's proved that every row converts back. That
-  the search never misses, which would fail the request, is only tested.
+- Between the points, a table's ratio is found by a search, and is used only if it converts back to its
+  row's temperature in all five decimals, which is the stated tolerance. It's proved that no row is given
+  that doesn't convert back. That the search never misses, which would fail the request, is only tested.
 - A fit from the cache is used only if it was made from the revision, ratios and water resistance that
   were just read.
 
