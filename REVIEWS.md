@@ -51,3 +51,41 @@ B is the thermometer with water 25.5, tin 48.2613 and zinc 65.4993 ohms. It conv
 9. **An end row's own ohms may not convert.** Give B water at 25.501. Its row at 419.527 °C has
    65.50186860000001 ohms, and converting those gets 422 `no_subrange`. That happened for 22 of 200 water
    resistances.
+
+## 2027-01-07, second review, at e87c4d4
+
+**No bug found.** This looked where the review above didn't, also on the built server.
+
+- **Accounts.** Names that differ only in case, accents or invisible characters, a `role` sent with a
+  join, and changes of role by each kind of member. A logout, a new password and a dismissal each hold
+  after a restart. A member who already has the name in `ADMIN_NAME` doesn't become an admin.
+- **Repeats.** One `Idempotency-Key` with another thermometer, scan, member or password, and after a
+  dismissal. A run that's repeated under its key uses the new fit.
+- **Certificates.** The same scan three times with one copy removed, resumed and conditional downloads,
+  also by another customer, and chunked, gzipped, multipart and HTML uploads. Slow transfers finish. A
+  download ended about 30 s after a removal or a logout, and an upload that paused for 70 s got 408.
+- **Lists.** Paging while thermometers change hands and certificates are removed skips and repeats nothing.
+- **Fits.** 315 made-up cryogenic thermometers with up to 10 mK of noise were fitted in all four cold
+  subranges. 3,000 thermometers that share a serial and a revision each got their own fit.
+- **Storage.** A flipped bit in the store stops the start, and two swapped scans get 503. A data folder
+  that's reached by a link works. When writes fail, or the store's file or folder is replaced in use, no
+  acknowledged reading is lost. `/healthz` still says `ok` while every write is being refused.
+- **Load.** Staff were answered within 0.1 s during a flood of runs, a flood of joins (cut off after 603),
+  and 900 connections that asked for tables and never read them.
+
+### For the owner to decide
+
+NOTES.md names each of these gaps too, and they add to the nine above.
+
+10. **A crash can remove a certificate with no record of which one.** Of 20 kills while four callers were
+    removing certificates, seven lost log lines, 15 in all. None of those removals had been acknowledged.
+    The log has the attempt's member and thermometer, but not the certificate's id or hash. No line was
+    lost in ten orderly stops, or when 3,000 callers hung up. Should removals be kept in the store?
+11. **A reading at the ice point doesn't convert by a subrange that starts at water.** B has 25.49898 ohms
+    at 0 °C, and those get 422 `no_subrange`. An ice bath is a customer's usual check of a thermometer,
+    and ITS-90 starts these subranges at 0 °C, but SPEC.md ends each at its lowest point. Gap 8 is the
+    same for tables.
+12. **The points near 17 K and 20.3 K are taken to be at 17.035 K and 20.27 K, and README.md doesn't say
+    so.** ITS-90 also lets a lab measure them by gas thermometer, near 17.0 K and 20.3 K. With a made-up
+    thermometer's ratios at just those two temperatures, `hydrogen_water` is fitted, and its ratio at
+    15 K converts to 15.09253 K, with no warning. Should those readings take their temperature?
