@@ -1554,6 +1554,91 @@ test "a table that races new readings is wholly from the revision that it gives"
   })
 }
 
+// Withdraws the water point, and records it again.
+fn correct_water(staff: TestClient, path: Str, ohms: Str) {
+  expect staff.delete("{path}/points/water").status() == 200
+  expect record_ohms(staff, path, "water", ohms).status() == 201
+}
+
+// Returns the points that a subrange lacks.
+fn missing_from(client: TestClient, path: Str, subrange: Str = "water_zinc") -> Text {
+  fit = json.parse(client.get("{path}/fits").json_at("subranges.{subrange}"))
+  if fit.at("status").text() != "incomplete" { return "" }
+  fit.at("missing").list(f: point => point.text()).join(" ")
+}
+
+test "points that were divided by a mistyped water resistance are missing once it's corrected"
+    with scenarios {
+  with_server(() => {
+    staff = log_in("admin")
+    path = register(staff, sign_up("ann"))
+    for (point, ohms) in [("water", "25.55"), ("tin", "48.2613"), ("zinc", "65.4993")] {
+      expect record_ohms(staff, path, point, ohms).status() == 201
+    }
+
+    correct_water(staff, path, "25.5")
+    for (query, values) in [
+      ("ohms=38.25", `"ohms":[38.25]`),
+      ("ratio=1.5", `"ratios":[1.5]`),
+      ("ohms=38.25&water_ohms=25.525", `"ohms":[38.25],"water_ohms":25.525`),
+    ] {
+      url = "{path}/temperature?{query}"
+      expect is_refused(staff.get(url), 422, "no_subrange")
+      expect is_refused(staff.get("{url}&subrange=water_zinc"), 422, "incomplete")
+      expect items_of(run(staff, path, "\{{values}}")) == ["no_subrange"]
+      expect items_of(run(staff, path, "\{{values},\"subrange\":\"water_zinc\"}")) == ["incomplete"]
+    }
+
+    expect is_refused(get_table(staff, path, "100", "100", "1"), 422, "incomplete")
+    expect missing_from(staff, path) == "tin zinc"
+
+    _ = record_ohms(staff, path, "tin", "48.2613")
+    expect missing_from(staff, path) == "zinc"
+    _ = record_ohms(staff, path, "zinc", "65.4993")
+    found = staff.get("{path}/temperature?ohms=38.25")
+    expect found.json_at("celsius") == "127.87002" and found.int_at("revision") == 7
+    listed = staff.get("{path}/readings")
+    expect listed.int_at("items.size") == 7 and listed.json_at("items.1.water_ohms") == "25.55"
+  })
+}
+
+test "a mistyped water resistance gives no table until it's corrected" with scenarios {
+  with_server(() => {
+    (staff, ann) = (log_in("admin"), sign_up("ann"))
+    path = ohms_thermometer(staff, ann)
+    correct_water(staff, path, "255")
+    expect is_refused(get_table(staff, path, "100", "100", "1"), 422, "incomplete")
+    correct_water(staff, path, "25.5")
+    expect at_100_celsius(staff, path) == "7 1.3926803 35.51335"
+
+    // Points that were recorded as ratios have no divisor to differ.
+    by_ratios = zinc_thermometer(staff, ann)
+    correct_water(staff, by_ratios, "255")
+    expect converted(staff, by_ratios, "1.5") == "5 water_zinc 401.02002"
+  })
+}
+
+test "points count until the water resistance has drifted more than 0.1% from their divisor"
+    with scenarios {
+  with_server(() => {
+    (staff, ann) = (log_in("admin"), sign_up("ann"))
+    var path = ""
+    for ohms in ["25.4745", "25.5255", "25.52"] {
+      path = ohms_thermometer(staff, ann)
+      expect record_ohms(staff, path, "water", ohms).status() == 201
+      expect converted(staff, path, "1.5") == "4 water_zinc 401.02002"
+    }
+
+    expect record_ohms(staff, path, "water", "25.54").status() == 201
+    expect missing_from(staff, path) == "tin zinc"
+    expect record(staff, path, "water", "1").status() == 201
+    expect missing_from(staff, path) == "tin zinc"
+    kill()
+    start([])
+    expect missing_from(staff, path) == "tin zinc"
+  })
+}
+
 const scan: [u8] = ['%', 'P', 'D', 'F', 0, 255, 13, 10, 200]
 
 fn attach(staff: TestClient, path: Str, name: Str = "scan.pdf", bytes: [u8] = scan) -> Reply {
