@@ -1172,6 +1172,7 @@ table Water | milliohms: Int {
   lower     | 25_480
   middle    | 25_500
   higher    | 25_520
+  highest   | 25_540
 }
 
 fn Water.ohms(self) -> F64 { F64(@milliohms) / 1000.0 }
@@ -1636,6 +1637,131 @@ test "points count until the water resistance has drifted more than 0.1% from th
     kill()
     start([])
     expect missing_from(staff, path) == "tin zinc"
+  })
+}
+
+// A point is recorded as a ratio, or in ohms, with or without a `water_ohms` of its own.
+type Sent = ratio | ohms(Water?)
+
+type DriftStep =
+  | water(Water)
+  | correct_water(Water)
+  | water_as_ratio
+  | withdraw_water
+  | measure(Varied, Sent)
+  | restart
+
+type DriftSteps = List<DriftStep> where it.size <= 12
+
+// What a thermometer's accepted readings come to. A point that was sent as a ratio has no divisor.
+data Divisors {
+  has_water: Bool = false,
+  last_known: Water? = none,
+  of_points: Map<Varied, Water?> = Map(),
+}
+
+fn Divisors.counts(self, point: Varied) -> Bool {
+  divided_by = @of_points.get(point) else return false
+  divisor = (divided_by else return true).milliohms
+  known = (@last_known else return true).milliohms
+  (divisor - known).abs() * 1000 <= max(divisor, known)
+}
+
+fn Divisors.take_step(edit self, staff: TestClient, path: Str, step: DriftStep) {
+  match step {
+    :water(water) | :correct_water(water) => {
+      if step is :correct_water(_) { @take_step(staff, path, :withdraw_water) }
+      if record_ohms(staff, path, "water", "{water.ohms()}").status() != 201 { return }
+      @has_water = true
+      @last_known = water
+    }
+    :water_as_ratio => {
+      expect record(staff, path, "water", "1").status() == 201
+      @has_water = true
+    }
+    :withdraw_water => {
+      expect staff.delete("{path}/points/water").status() == 200
+      @has_water = false
+      @last_known = none
+    }
+    :measure(point, :ratio) => {
+      ratio = if point is :mercury { "0.84417" } else { "1.11812" }
+      expect record(staff, path, point.name, ratio).status() == 201
+      @of_points[point] = none
+    }
+    :measure(point, :ohms(fresh)) => {
+      ohms = if point is :mercury { "21.5263" } else { "28.5123" }
+      more = fresh.map(water => ",\"water_ohms\":{water.ohms()}") else ""
+      if record_ohms(staff, path, point.name, ohms, more).status() != 201 { return }
+      @of_points[point] = fresh else @last_known
+    }
+    :restart => {
+      power_loss()
+      start([])
+    }
+  }
+}
+
+test "after any history, nothing rests on a point whose divisor is far from the last known water" (
+  steps: DriftSteps,
+) with scenarios {
+  set_time_limit(2m)
+  with_server(() => {
+    staff = log_in("admin")
+    path = register(staff, sign_up("ann"))
+    var model = Divisors {}
+
+    // Starting with a fit makes it likely that there's one to spoil.
+    start_fitted: List<DriftStep> = [
+      :water(:middle),
+      :measure(:mercury, :ohms(none)),
+      :measure(:gallium, :ohms(:higher)),
+    ]
+
+    for step in start_fitted + steps {
+      model.take_step(staff, path, step)
+      for (subrange, points) in [
+        ("water_gallium", "water gallium"),
+        ("mercury_gallium", "mercury water gallium"),
+      ] {
+        missing = points.words().filter(name => {
+          not (Varied.from_name(name).map(point => model.counts(point)) else model.has_water)
+        })
+
+        expect missing_from(staff, path, subrange) == missing.join(" ")
+        for reply in [
+          staff.get("{path}/temperature?ratio=1.1&subrange={subrange}"),
+          get_table(staff, path, "20", "20", "1", subrange),
+        ] {
+          expect if missing.is_empty() {
+            reply.status() == 200
+          } else {
+            is_refused(reply, 422, "incomplete")
+          }
+        }
+      }
+    }
+  })
+}
+
+test "each point stops counting while its own divisor is far from the last known water"
+    with scenarios {
+  point = each(its90.Point.all.filter(point => point is not :water))
+  with_server(() => {
+    staff = log_in("admin")
+    path = register(staff, sign_up("ann"))
+    ratios = model.all_ratios()
+    for other, ratio in ratios { _ = record(staff, path, other.name, "{ratio}") }
+    ohms = "{ratios[point] * 25.55}"
+    expect record_ohms(staff, path, point.name, ohms, `,"water_ohms":25.55`).status() == 201
+
+    for (water, counts) in [("25.5", false), ("25.55", true), ("25.6", false)] {
+      correct_water(staff, path, water)
+      for (subrange, _, _, points) in subrange_table {
+        is_missing = not counts and points.words().has(point.name)
+        expect missing_from(staff, path, subrange) == if is_missing { point.name } else { "" }
+      }
+    }
   })
 }
 
