@@ -28,6 +28,8 @@
 12. Each row of a table lies on its subrange's fitted curve, within the tolerance. Rules 1, 2, 5 and 8
     hold for a row as they do for a conversion.
 13. A table's ratios and its water resistance all come from the one revision that it gives.
+14. I never get a coefficient, a temperature or a row that rests on a point whose divisor differs from
+    the last known water resistance by more than 0.1% of the larger.
 
 ## Other rules
 - The scale is ITS-90, with its fixed points, subranges and deviation functions.
@@ -47,7 +49,8 @@
   ratio but 1 at the water point. A 400, 401, 403 or 404 comes before any 422.
 - In a run, such a value or quotient spoils only its own item, even if it's too large for a float,
   as 1e999 is.
-- A resistance that's exactly 0.1% from the water resistance is accepted, as 25.5255 is for 25.5.
+- A resistance that's exactly 0.1% from the water resistance is accepted, as 25.5255 is for 25.5. A
+  point whose divisor is exactly 0.1% from the last known one still counts.
 - A missing or implausible divisor is reported ahead of an implausible ratio or a subrange's refusal.
 - A null or blank `ratio`, `ratios`, `ohms`, `water_ohms` or `subrange` gets 400, and doesn't count as
   left out.

@@ -87,8 +87,20 @@ and a ratio, or neither, gets 400, and so does `water_ohms` where nothing is div
 
 A `water_ohms`, or a new water reading, that's more than 0.1% from the present water resistance gets
 422 `implausible`, and nothing is recorded. After a repair or a wrong first value, withdraw the water
-point first. **A first value can't be checked, and points that were divided by a wrong one have to be
-recorded again.** Nor can `water_ohms` be checked while there's no water resistance.
+point first. A first value can't be checked, and nor can `water_ohms` while there's no water resistance.
+
+The *last known* water resistance is the latest water reading in ohms, unless water has been withdrawn
+since. **A point counts as unmeasured, and so is `missing`, while its latest reading's divisor and the
+last known water resistance differ by more than 0.1% of the larger.** So after a correction, or after
+that much gradual drift, record those points again. No reading is changed, and a conversion's
+`water_ohms` doesn't change which points count. That check has limits:
+
+- **A slip of 0.1% or less can't be told from drift, and is still used.** 0.1% of a ratio is about 0.25 K
+  at water, 0.7 K at zinc and 1.5 K at silver. Had the water above been 25.52 when tin and zinc were
+  recorded, 38.25 ohms would give 128.11573 °C for 127.87002 °C, even once it was corrected to 25.5.
+- A wrong water resistance of any size goes unnoticed while the points were divided by that same value.
+- A point that was recorded as a ratio always counts, and so does any point while no water resistance
+  is known. With only such points, a wrong water resistance still scales a table's ohms.
 
 ### Runs
 
@@ -176,6 +188,9 @@ first such name.
 Proved of fits:
 - Fits are made from the latest reading at each point, and a withdrawn point counts as unmeasured.
   Each request looks those readings up afresh, and a new reading always becomes the latest.
+- A point's ratio is left out if its divisor is more than 0.1% from the last known water resistance, and
+  otherwise isn't, give or take a part in a billion. That holds from a nano-ohm to a gigaohm. A point
+  with no divisor always counts, as does any while none is known.
 - A subrange's fit, and whether it has one, depend only on the ratios at its own points.
 - No fit or temperature rests on an implausible ratio, whenever it was recorded.
 
@@ -191,7 +206,8 @@ Proved of conversions and runs:
   `bad_request`. Once its fits have been found, only a bad divisor refuses a whole run.
 
 Proved of ohms:
-- The water resistance is the ohms of the latest water reading.
+- The water resistance is the ohms of the latest water reading. The last known one is the latest water
+  reading in ohms, unless water has been withdrawn since.
 - Ohms are divided by the `water_ohms` that were sent, or else by the water resistance of the very
   revision whose fits convert them, and the reply gives that divisor. They give a ratio unless the
   divisor is missing or implausible, or the quotient isn't finite and above 0.
@@ -259,7 +275,8 @@ Only tested:
 - That a table within a fitted subrange is given, with ratios that are right to twelve digits, and which
   refusal any other gets.
 - Which refusal a bad resistance gets, and that a 400, 401, 403 or 404 comes before a 422.
-- That a resistance exactly 0.1% away is accepted, and that readings and fits show their ohms.
+- That a resistance exactly 0.1% away is accepted, that a point whose divisor is that far away still
+  counts, and that readings and fits show their ohms.
 - That data from before ohms were kept still opens. The test saves such readings by a stand-in for the
   earlier release.
 - That each removal of a certificate is logged once, and a refused one never. A crash at that moment

@@ -8,8 +8,8 @@ import ./subranges { required_points, Subrange }
 // What a thermometer's readings said at one time.
 pub data Snapshot is Json {
   thermometer: Text,
-  revision: Int,  // How many readings it had.
-  ratios: Ratios,
+  revision: Int,      // How many readings it had.
+  ratios: Ratios,     // Those that count.
   water_ohms: Ohms?,  // Its water resistance.
 }
 

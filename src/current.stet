@@ -8,7 +8,7 @@ import server/http { Request, SignedIn }
 import ./access { Opened }
 import ./calibration { Calibration, Snapshot }
 import ./fitting { Ratios }
-import ./its90 { Point }
+import ./its90 { Point, Ratio }
 import ./resistance { Ohms }
 import ./state { database, Reading, State }
 
@@ -65,26 +65,38 @@ spec fn is_latest(state: State, opened: Opened, point: Point, found: Reading?) -
   }
 }
 
+// The ratio of the latest reading at this point, unless its divisor is too far from the last known
+// water resistance.
+spec fn counted_ratio(state: State, opened: Opened, point: Point) -> Ratio? {
+  reading = try latest_reading(state, opened, point)
+  counts = resistance.still_counts(reading.water_ohms, last_known_water(state, opened))
+  if counts { reading.ratio } else { none }
+}
+
 fn snapshot_of(state: State, opened: Opened) -> Snapshot {
   claim every point: Point {
-    identical(result.ratios.get(point), latest_reading(state, opened, point)?.ratio)
+    identical(result.ratios.get(point), counted_ratio(state, opened, point))
   }
 
   claim identical(result.water_ohms, latest_reading(state, opened, :water)?.ohms)
   claim result.thermometer == opened.id
   claim result.revision == state.readings.count_in(:under(opened.id))
 
+  last_known = last_known_water(state, opened)
   var ratios = Ratios()
   for i, point in Point.all {
     invariant every each: Point {
       if Int(each) < i {
-        identical(ratios.get(each), latest_reading(state, opened, each)?.ratio)
+        identical(ratios.get(each), counted_ratio(state, opened, each))
       } else {
         not ratios.has(each)
       }
     }
 
-    if latest_reading(state, opened, point)?.ratio is some(ratio) { ratios[point] = ratio }
+    reading = latest_reading(state, opened, point) else continue
+    if reading.ratio is some(ratio) and resistance.still_counts(reading.water_ohms, last_known) {
+      ratios[point] = ratio
+    }
   }
 
   Snapshot {
@@ -98,6 +110,47 @@ fn snapshot_of(state: State, opened: Opened) -> Snapshot {
 // It's none if the latest water reading was a ratio or a withdrawal, whatever came before that.
 pub fn water_resistance(state: State, opened: Opened) -> Ohms? {
   latest_reading(state, opened, :water)?.ohms
+}
+
+// Whether the reading with this revision is a water reading in ohms, or withdraws the water point.
+spec fn is_ohms_or_withdrawal(state: State, opened: Opened, revision: Int) -> Bool {
+  reading_at(state, opened, :water, revision) is some(reading)
+    and (reading.ohms is not none or reading.ratio is none)
+}
+
+// Whether `found` is the latest water reading in ohms, or none if there's none or water has been
+// withdrawn since. This looks at the rows, and not at the index.
+spec fn is_last_known(state: State, opened: Opened, found: Ohms?) -> Bool {
+  never_known = every revision: Int { not is_ohms_or_withdrawal(state, opened, revision) }
+  if never_known { return found is none }
+
+  any revision: Int {
+    is_ohms_or_withdrawal(state, opened, revision)
+      and identical(found, reading_at(state, opened, :water, revision)?.ohms)
+      and every later: Int {
+        later <= revision or not is_ohms_or_withdrawal(state, opened, later)
+      }
+  }
+}
+
+fn last_known_water(state: State, opened: Opened) -> Ohms? {
+  claim is_last_known(state, opened, result)
+
+  history = state.readings.all_with_key(it => it.resets_water, opened.id)
+  spec rows = history.plan.rows
+  prove every revision: Int {
+    not is_ohms_or_withdrawal(state, opened, revision) or rows.has((opened.id, revision))
+  }
+
+  [(key, latest)] = history.reversed().limit(1).to_list() else return none
+  reading = opened.read(latest)
+  prove key.0 == opened.id
+  prove is_ohms_or_withdrawal(state, opened, key.1)
+  prove every revision: Int {
+    if rows.has((opened.id, revision)) { revision <= key.1 }
+  }
+
+  reading.ohms
 }
 
 fn latest_reading(state: State, opened: Opened, point: Point) -> Reading? {

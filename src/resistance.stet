@@ -136,3 +136,21 @@ fn check_drift(fresh: Ohms, present: Ohms?) {
     )
   }
 }
+
+// Whether a point whose ohms were divided by `divisor` still counts as measured.
+pub fn still_counts(divisor: Ohms?, last_known: Ohms?) -> Bool {
+  claim if divisor is none or last_known is none { result }
+
+  // The bound is 0.1% of the larger, give or take rounding.
+  claim if divisor is some(a) and last_known is some(b) and 1e-9 <= a <= 1e9 and 1e-9 <= b <= 1e9 {
+    if result {
+      a >= 0.998_999_999 * b and b >= 0.998_999_999 * a
+    } else {
+      a < 0.999_000_001 * b or b < 0.999_000_001 * a
+    }
+  }
+
+  divided_by = divisor else return true
+  known = last_known else return true
+  if divided_by < known { is_near(divided_by, known) } else { is_near(known, divided_by) }
+}

@@ -11,5 +11,13 @@ test "a resistance is near up to exactly 0.1%, as it was written" (present: Micr
   }
 }
 
+test "a point counts up to exactly 0.1% of the larger, whichever that is" (microhms: Microhms) {
+  larger = from_nanohms(1000 * microhms)
+  for (nanohms, counts) in [(999 * microhms, true), (999 * microhms - 1, false)] {
+    expect still_counts(from_nanohms(nanohms), larger) == counts
+    expect still_counts(larger, from_nanohms(nanohms)) == counts
+  }
+}
+
 expect is_near(25.5255, 25.5) and is_near(25.4745, 25.5)
 expect not is_near(1e308, 5e-324) and not is_near(5e-324, 1e308)

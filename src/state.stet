@@ -30,12 +30,21 @@ pub data Reading {
   recorded_at: Moment,
 }
 
-// By thermometer and the name of a point.
-pub data ReadingIndexes { point: store.Index<(Text, Text)> }
+// Whether this sets or clears the last known water resistance. Water with a ratio of 1 does
+// neither.
+pub fn Reading.resets_water(self) -> Bool {
+  @point is :water and (@ohms is not none or @ratio is none)
+}
+
+pub data ReadingIndexes {
+  point: store.Index<(Text, Text)>,  // By thermometer and the name of a point.
+  resets_water: store.Index<Text>,   // By thermometer.
+}
 
 pub ReadingIndexes is store.Indexes<(Text, Int), Private<Reading>> {
   fn add_keys(edit self, key: (Text, Int), stored: Private<Reading>) {
     @point.add((key.0, stored.read_for_index(@point).point.name))
+    if stored.read_for_index(@resets_water).resets_water() { @resets_water.add(key.0) }
   }
 }
 
