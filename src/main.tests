@@ -1765,6 +1765,37 @@ test "each point stops counting while its own divisor is far from the last known
   })
 }
 
+test "after water with a ratio of 1, the last known water resistance checks and doesn't divide"
+    with scenarios {
+  with_server(() => {
+    staff = log_in("admin")
+    path = ohms_thermometer(staff, sign_up("ann"))
+    expect record(staff, path, "water", "1").status() == 201
+    slip = "{path}/temperature?ohms=38.25&water_ohms=25.05"
+    for reply in [
+      staff.get(slip),
+      run(staff, path, `{"ohms":[38.25],"water_ohms":25.05}`),
+      record_ohms(staff, path, "tin", "47.41", `,"water_ohms":25.05`),
+      record_ohms(staff, path, "water", "255"),
+    ] {
+      expect is_refused(reply, 422, "implausible")
+      expect reply.text_at("message")
+        == "a plausible water resistance is within 0.1% of the last known 25.5 ohms"
+    }
+
+    expect converted_ohms(staff, path, "38.25&water_ohms=25.5") == "401.02002 25.5"
+    expect is_refused(staff.get("{path}/temperature?ohms=38.25"), 422, "no_water_resistance")
+    expect staff.get("{path}/fits").json_at("water_ohms") == "null"
+    rows = get_table(staff, path, "100", "100", "1")
+    expect rows.json_at("water_ohms") == "null" and rows.json_at("rows.0.ohms") == "null"
+
+    // A withdrawal leaves nothing to check against.
+    expect staff.delete("{path}/points/water").status() == 200
+    expect record(staff, path, "water", "1").status() == 201
+    expect staff.get(slip).json_at("celsius") == "134.90553"
+  })
+}
+
 const scan: [u8] = ['%', 'P', 'D', 'F', 0, 255, 13, 10, 200]
 
 fn attach(staff: TestClient, path: Str, name: Str = "scan.pdf", bytes: [u8] = scan) -> Reply {
