@@ -1177,8 +1177,8 @@ table Water | milliohms: Int {
 
 fn Water.ohms(self) -> F64 { F64(@milliohms) / 1000.0 }
 
-fn Water.is_slip(self, present: Water?) -> Bool {
-  present is some(known) and (@milliohms - known.milliohms).abs() * 1000 > known.milliohms
+fn Water.is_slip(self, last_known: Water?) -> Bool {
+  last_known is some(known) and (@milliohms - known.milliohms).abs() * 1000 > known.milliohms
 }
 
 type OhmsStep = water(Water) | water_as_ratio | withdraw_water | gallium(Water?) | restart
@@ -1191,13 +1191,20 @@ test "after any history, ohms are divided by the latest water reading, and no re
   with_server(() => {
     staff = log_in("admin")
     path = register(staff, sign_up("ann"))
-    var present: Water? = none, recorded = List<Text>()
-    for step in steps {
+    var present: Water? = none, last_known: Water? = none, recorded = List<Text>()
+
+    // Starting with a water resistance makes it likely that there's one to lose.
+    first: List<OhmsStep> = if each(false, true) { [:water(:lower)] } else { [] }
+    for step in first + steps {
       reply = match step {
         :water(water) => {
           reply = record_ohms(staff, path, "water", "{water.ohms()}")
-          expect is_refused(reply, 422, "implausible") == water.is_slip(present)
-          if not water.is_slip(present) { present = water }
+          expect is_refused(reply, 422, "implausible") == water.is_slip(last_known)
+          if not water.is_slip(last_known) {
+            present = water
+            last_known = water
+          }
+
           reply
         }
         :water_as_ratio => {
@@ -1206,6 +1213,7 @@ test "after any history, ohms are divided by the latest water reading, and no re
         }
         :withdraw_water => {
           present = none
+          last_known = none
           staff.delete("{path}/points/water")
         }
         :gallium(fresh) => {
@@ -1213,7 +1221,7 @@ test "after any history, ohms are divided by the latest water reading, and no re
           reply = record_ohms(staff, path, "gallium", "28.5123", more)
           match fresh else present {
             none => expect is_refused(reply, 422, "no_water_resistance")
-            some(water) if water.is_slip(present) => expect is_refused(reply, 422, "implausible")
+            some(water) if water.is_slip(last_known) => expect is_refused(reply, 422, "implausible")
             some(water) => expect number_at(reply, "ratio") == 28.5123 / water.ohms()
           }
 
@@ -1236,6 +1244,15 @@ test "after any history, ohms are divided by the latest water reading, and no re
         expect is_refused(ran, 422, "no_water_resistance")
       } else {
         expect ran.json_at("water_ohms") == water_ohms and ran.int_at("revision") == recorded.size
+      }
+
+      for fresh in Water.all {
+        for checked in [
+          staff.get("{path}/temperature?ohms=28.05&water_ohms={fresh.ohms()}"),
+          run(staff, path, "\{\"ohms\":[28.05],\"water_ohms\":{fresh.ohms()}}"),
+        ] {
+          expect is_refused(checked, 422, "implausible") == fresh.is_slip(last_known)
+        }
       }
     }
   })
