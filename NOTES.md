@@ -49,8 +49,8 @@
   ratio but 1 at the water point. A 400, 401, 403 or 404 comes before any 422.
 - In a run, such a value or quotient spoils only its own item, even if it's too large for a float,
   as 1e999 is.
-- A resistance that's exactly 0.1% from the water resistance is accepted, as 25.5255 is for 25.5. A
-  point whose divisor is exactly 0.1% from the last known one still counts.
+- A resistance that's exactly 0.1% from the last known water resistance is accepted, as 25.5255 is for
+  25.5, and a point whose divisor is exactly that far away still counts.
 - A missing or implausible divisor is reported ahead of an implausible ratio or a subrange's refusal.
 - A null or blank `ratio`, `ratios`, `ohms`, `water_ohms` or `subrange` gets 400, and doesn't count as
   left out.

@@ -85,15 +85,16 @@ Wherever `ohms` are divided, you may send a fresh `water_ohms` to divide by, for
 With neither that nor a water resistance, the answer is 422 `no_water_resistance`. Sending both ohms
 and a ratio, or neither, gets 400, and so does `water_ohms` where nothing is divided.
 
-A `water_ohms`, or a new water reading, that's more than 0.1% from the present water resistance gets
-422 `implausible`, and nothing is recorded. After a repair or a wrong first value, withdraw the water
-point first. A first value can't be checked, and nor can `water_ohms` while there's no water resistance.
-
 The *last known* water resistance is the latest water reading in ohms, unless water has been withdrawn
-since. **A point counts as unmeasured, and so is `missing`, while its latest reading's divisor and the
-last known water resistance differ by more than 0.1% of the larger.** So after a correction, or after
-that much gradual drift, record those points again. No reading is changed, and a conversion's
-`water_ohms` doesn't change which points count. That check has limits:
+since. So it outlasts a water reading of `ratio` 1, but only for checking, and isn't divided by then.
+A `water_ohms`, or a new water reading in ohms, that's more than 0.1% from it gets 422 `implausible`,
+and nothing is recorded. After a repair or a wrong first value, withdraw the water point first. While
+none is known, as for a first value, there's nothing to check against.
+
+**A point counts as unmeasured, and so is `missing`, while its latest reading's divisor and the last
+known water resistance differ by more than 0.1% of the larger.** So after a correction, or after that
+much gradual drift, record those points again. No reading is changed, and a conversion's `water_ohms`
+doesn't change which points count. These checks have limits:
 
 - **A slip of 0.1% or less can't be told from drift, and is still used.** 0.1% of a ratio is about 0.25 K
   at water, 0.7 K at zinc and 1.5 K at silver. Had the water above been 25.52 when tin and zinc were
@@ -211,9 +212,10 @@ Proved of ohms:
 - Ohms are divided by the `water_ohms` that were sent, or else by the water resistance of the very
   revision whose fits convert them, and the reply gives that divisor. They give a ratio unless the
   divisor is missing or implausible, or the quotient isn't finite and above 0.
-- While there's a water resistance, a `water_ohms` or a new water reading in ohms is plausible if it's
-  within 0.1% of it, and otherwise isn't, give or take a part in a billion. A `water_ohms` then can't
-  move a ratio by more than 0.101%. Those figures hold from a nano-ohm to a gigaohm.
+- A `water_ohms` or a new water reading in ohms is plausible if it's within 0.1% of the last known water
+  resistance, or if none is known, and otherwise isn't, give or take a part in a billion. While one is
+  known, a `water_ohms` can't move a ratio by more than 0.101%. Those figures hold from a nano-ohm to a
+  gigaohm.
 
 Proved of any table that's given:
 - Its rows begin at `from_celsius`, rise by exactly `step`, and stop at the last that doesn't pass
@@ -224,7 +226,7 @@ Proved of any table that's given:
 
 Proved of records and access:
 - A new reading has the point, and the ratio or the ohms, that were sent, and goes under the thermometer
-  named. Its ohms are divided and checked by the water resistance at the moment it's saved.
+  named. Its ohms are divided and checked by the water readings as they are at the moment it's saved.
 - The step that saves a reading takes every plausible ratio from staff, and saves nothing for any other.
 - No route changes or removes a reading, and only staff change thermometers, readings or certificates.
 - The step that applies a `PUT` changes a customer only if `customer` was given, and only for the

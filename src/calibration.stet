@@ -2,15 +2,15 @@
 import json { Json }
 import ./fitting { Fit, Outcome, Ratios }
 import ./its90 { Kelvin, Point, Ratio }
-import ./resistance { Ohms }
+import ./resistance { Water }
 import ./subranges { required_points, Subrange }
 
 // What a thermometer's readings said at one time.
 pub data Snapshot is Json {
   thermometer: Text,
-  revision: Int,      // How many readings it had.
-  ratios: Ratios,     // Those that count.
-  water_ohms: Ohms?,  // Its water resistance.
+  revision: Int,   // How many readings it had.
+  ratios: Ratios,  // Those that count.
+  water: Water,
 }
 
 // What came of fitting each subrange, in the order of `Subrange.all`.

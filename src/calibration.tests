@@ -1,7 +1,7 @@
 import ./model { Model }
 
-fn calibrated(take ratios: Ratios, water_ohms: Ohms? = none) -> Calibration {
-  Calibration(Snapshot { thermometer: "t1", revision: ratios.size, ratios, water_ohms })
+fn calibrated(take ratios: Ratios, water: Water = :unknown) -> Calibration {
+  Calibration(Snapshot { thermometer: "t1", revision: ratios.size, ratios, water })
 }
 
 type Thousandths = Int where 0 <= it <= 1000
@@ -227,7 +227,7 @@ test "with every reading wrong, each temperature of a fit has a ratio that conve
 // The cache keeps a calibration as JSON, and no proof sees through it.
 test "a calibration comes back from the cache as it went in" (
   changes: List<(Point, Ratio?)>,
-  water_ohms: Ohms?,
+  water: Water,
 ) {
   var ratios = model.all_ratios()
   for (point, change) in changes {
@@ -237,6 +237,6 @@ test "a calibration comes back from the cache as it went in" (
     }
   }
 
-  calibration = calibrated(ratios, water_ohms)
+  calibration = calibrated(ratios, water)
   expect json.decode<Calibration>(json.encode(calibration)) == calibration
 }

@@ -86,7 +86,7 @@ fn convert(
     any current.look_up(_, _, asked) returned now {
       asked == id
         and result.revision == now.calibration.snapshot.revision
-        and question.ratio_for(now.calibration.snapshot.water_ohms) is some(ratio)
+        and question.ratio_for(now.calibration.snapshot.water.ohms()) is some(ratio)
         and now.calibration.covered(result.subrange, ratio) == result.kelvin
         and (question.subrange is none or question.subrange == result.subrange)
     }
@@ -96,7 +96,7 @@ fn convert(
   // subrange to them.
   claim every current.look_up returned now {
     if resistance.measurement(question.ratio, question.ohms, question.water_ohms) returns sent
-        and sent.derive(now.calibration.snapshot.water_ohms) returns derived
+        and sent.derive(now.calibration.snapshot.water) returns derived
         and now.calibration.convert(derived.ratio, question.subrange) returns found {
       succeeds and result.subrange == found.subrange
     }
@@ -104,7 +104,7 @@ fn convert(
 
   // A reply to ohms gives their ratio and their divisor, and a reply to a ratio gives neither.
   claim every current.look_up returned now {
-    present = now.calibration.snapshot.water_ohms
+    present = now.calibration.snapshot.water.ohms()
     if succeeds and question.ohms is not none {
       result.ratio == question.ratio_for(present)
         and result.water_ohms == (question.water_ohms else present)
@@ -148,7 +148,7 @@ pub fn temperature(
   measurement: Measurement,
   wanted: Subrange?,
 ) -> Temperature {
-  derived = measurement.derive(calibration.snapshot.water_ohms)
+  derived = measurement.derive(calibration.snapshot.water)
   found = calibration.convert(derived.ratio, wanted) catch refusal { fail error_for(refusal) }
   Temperature {
     derived,

@@ -9,7 +9,7 @@ import ./access { Opened }
 import ./calibration { Calibration, Snapshot }
 import ./fitting { Ratios }
 import ./its90 { Point, Ratio }
-import ./resistance { Ohms }
+import ./resistance { Ohms, Water }
 import ./state { database, Reading, State }
 
 pub data Fitter {}
@@ -78,11 +78,11 @@ fn snapshot_of(state: State, opened: Opened) -> Snapshot {
     identical(result.ratios.get(point), counted_ratio(state, opened, point))
   }
 
-  claim identical(result.water_ohms, latest_reading(state, opened, :water)?.ohms)
+  claim identical(result.water, water_of(state, opened))
   claim result.thermometer == opened.id
   claim result.revision == state.readings.count_in(:under(opened.id))
 
-  last_known = last_known_water(state, opened)
+  water = water_of(state, opened)
   var ratios = Ratios()
   for i, point in Point.all {
     invariant every each: Point {
@@ -94,22 +94,22 @@ fn snapshot_of(state: State, opened: Opened) -> Snapshot {
     }
 
     reading = latest_reading(state, opened, point) else continue
-    if reading.ratio is some(ratio) and resistance.still_counts(reading.water_ohms, last_known) {
+    if reading.ratio is some(ratio)
+        and resistance.still_counts(reading.water_ohms, water.last_known()) {
       ratios[point] = ratio
     }
   }
 
-  Snapshot {
-    thermometer: opened.id,
-    revision: state.revision(opened.id),
-    ratios,
-    water_ohms: water_resistance(state, opened),
-  }
+  Snapshot { thermometer: opened.id, revision: state.revision(opened.id), ratios, water }
 }
 
-// It's none if the latest water reading was a ratio or a withdrawal, whatever came before that.
-pub fn water_resistance(state: State, opened: Opened) -> Ohms? {
-  latest_reading(state, opened, :water)?.ohms
+pub fn water_of(state: State, opened: Opened) -> Water {
+  claim identical(result.ohms(), latest_reading(state, opened, :water)?.ohms)
+  claim identical(result.last_known(), last_known_water(state, opened))
+
+  known = last_known_water(state, opened)
+  if latest_reading(state, opened, :water)?.ohms is some(ohms) { return :present(ohms) }
+  :earlier(known else return :unknown)
 }
 
 // Whether the reading with this revision is a water reading in ohms, or withdraws the water point.

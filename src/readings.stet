@@ -54,15 +54,15 @@ fn record(caller: Staff<Text>, request: Request, id: Str, new: NewReading) -> Re
   claim before append(state, _, _, _, saved) {
     access.open(state, http.caller_of_staff(caller), id) returns opened
       and resistance.measurement(new.ratio, new.ohms, new.water_ohms) returns sent
-      and sent.derive_at(new.point, current.water_resistance(state, opened)) returns derived
+      and sent.derive_at(new.point, current.water_of(state, opened)) returns derived
       and identical(saved, some(derived))
   }
 
   measurement = resistance.measurement(new.ratio, new.ohms, new.water_ohms)
   database.write(request, caller, (state, tx) => {
     // This is read in the change, so that no other water reading can come between.
-    present = current.water_resistance(state, access.open(state, http.caller_of_staff(caller), id))
-    derived = measurement.derive_at(new.point, present)
+    water = current.water_of(state, access.open(state, http.caller_of_staff(caller), id))
+    derived = measurement.derive_at(new.point, water)
     Created(append(edit state, tx, id, new.point, derived)).respond()
   })
 }

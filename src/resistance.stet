@@ -1,8 +1,29 @@
 // Resistances in ohms, and the ratios that they come to.
 import error
+import json { Json }
 import ./its90 { Point, Ratio }
 
 pub type Ohms = F64 where it > 0.0 and it.is_finite(), "must be more than 0"
+
+// What a thermometer's water readings say of its resistance at the water point.
+pub type Water =
+  | unknown
+  | present(Ohms)  // The latest one is in ohms.
+  | earlier(Ohms)  // It has been followed by a ratio of 1, so it's only for checking.
+
+pub Water is Json
+
+// The water resistance, which is what's divided by and shown.
+pub fn Water.ohms(self) -> Ohms? {
+  if self is :present(ohms) { ohms } else { none }
+}
+
+pub fn Water.last_known(self) -> Ohms? {
+  match self {
+    :unknown => none
+    :present(ohms) | :earlier(ohms) => ohms
+  }
+}
 
 // What a caller measured. `water_ohms` is theirs to divide by, in place of the water resistance.
 pub type Measurement = ratio(Ratio) | ohms(ohms: Ohms, water_ohms: Ohms?)
@@ -30,13 +51,12 @@ fn bad_field(name: Str, take reason: error.Sentence) -> error.Error {
 // A ratio, with the resistances that it came from, if any.
 pub data Derived { ratio: Ratio, ohms: Ohms? = none, water_ohms: Ohms? = none }
 
-// `present` is the thermometer's water resistance.
-pub fn Measurement.derive(self, present: Ohms?) -> Derived {
+pub fn Measurement.derive(self, water: Water) -> Derived {
   claim if self is :ratio(ratio) { succeeds and identical(result, Derived { ratio }) }
   claim if self is :ohms(ohms, given) {
-    if (given else present) is some(by)
+    if (given else water.ohms()) is some(by)
         and Ratio.of(ohms / by) is some(ratio)
-        and is_allowed(by, present) {
+        and is_allowed(by, water) {
       succeeds and identical(result, Derived { ratio, ohms, water_ohms: by })
     } else {
       fails
@@ -46,47 +66,47 @@ pub fn Measurement.derive(self, present: Ohms?) -> Derived {
   match self {
     :ratio(ratio) => Derived { ratio }
     :ohms(ohms, given) => {
-      water_ohms = divisor(given, present)
+      water_ohms = divisor(given, water)
       ratio = Ratio.of(ohms / water_ohms)
         else fail bad_field("ohms", "must come to a finite ratio that's more than 0")
 
       // This comes last, since a 400 comes before any 422.
-      check_drift(water_ohms, present)
+      check_drift(water_ohms, water)
       Derived { ratio, ohms, water_ohms }
     }
   }
 }
 
 // The same for a fixed point's reading. Ohms at the water point aren't divided.
-pub fn Measurement.derive_at(self, point: Point, present: Ohms?) -> Derived {
+pub fn Measurement.derive_at(self, point: Point, water: Water) -> Derived {
   claim if point is :water and self is :ohms(ohms, _) {
-    if is_allowed(ohms, present) {
+    if is_allowed(ohms, water) {
       succeeds and identical(result, Derived { ratio: 1.0, ohms })
     } else {
       fails
     }
   } else {
-    if @derive(present) returns derived { succeeds and identical(result, derived) } else { fails }
+    if @derive(water) returns derived { succeeds and identical(result, derived) } else { fails }
   }
 
   if point is :water and self is :ohms(ohms, _) {
-    check_drift(ohms, present)
+    check_drift(ohms, water)
     return Derived { ratio: 1.0, ohms }
   }
 
-  @derive(present)
+  @derive(water)
 }
 
 // What `derive` would divide any ohms by. Fails if that's missing or implausible.
-pub fn checked_divisor(given: Ohms?, present: Ohms?) -> Ohms {
-  water_ohms = divisor(given, present)
-  check_drift(water_ohms, present)
+pub fn checked_divisor(given: Ohms?, water: Water) -> Ohms {
+  water_ohms = divisor(given, water)
+  check_drift(water_ohms, water)
   water_ohms
 }
 
-fn divisor(given: Ohms?, present: Ohms?) -> Ohms {
+fn divisor(given: Ohms?, water: Water) -> Ohms {
   given
-    else present
+    else water.ohms()
     else fail error.new(
       422,
       "this thermometer has no water resistance, so send water_ohms",
@@ -94,44 +114,46 @@ fn divisor(given: Ohms?, present: Ohms?) -> Ohms {
     )
 }
 
-// How far a fresh water point may be from the present one, as a share of that. Decimals are rounded
-// as they're read, so without the extra 4e-16, 25.5255 would be more than 0.1% from 25.5.
+// How far a fresh water point may be from the last known one, as a share of that. Decimals are
+// rounded as they're read, so without the extra 4e-16, 25.5255 would be more than 0.1% from 25.5.
 const drift_share = 0.001 + 4e-16
 
-fn is_near(fresh: Ohms, present: Ohms) -> Bool {
+fn is_near(fresh: Ohms, known: Ohms) -> Bool {
   // The bound is 0.1% on each side, give or take rounding.
-  claim if 1e-9 <= present <= 1e9 and fresh <= 1e12 {
+  claim if 1e-9 <= known <= 1e9 and fresh <= 1e12 {
     if result {
-      0.998_999_999 * present <= fresh <= 1.001_000_001 * present
+      0.998_999_999 * known <= fresh <= 1.001_000_001 * known
     } else {
-      fresh < 0.999_000_001 * present or fresh > 1.000_999_999 * present
+      fresh < 0.999_000_001 * known or fresh > 1.000_999_999 * known
     }
   }
 
-  (fresh - present).abs() <= drift_share * present
+  (fresh - known).abs() <= drift_share * known
 }
 
-pub spec fn is_allowed(fresh: Ohms, present: Ohms?) -> Bool {
-  known = present else return true
+pub spec fn is_allowed(fresh: Ohms, water: Water) -> Bool {
+  known = water.last_known() else return true
   is_near(fresh, known)
 }
 
 // Whatever `water_ohms` says, a slip in it can't move a ratio by much more than 0.1%.
-pub proof fn slips_are_small(ohms: Ohms, given: Ohms, present: Ohms) {
-  require 1e-9 <= ohms <= 1e9, 1e-9 <= present <= 1e9, given <= 1e12
+pub proof fn slips_are_small(ohms: Ohms, given: Ohms, water: Water, known: Ohms) {
+  require identical(water.last_known(), some(known))
+  require 1e-9 <= ohms <= 1e9, 1e-9 <= known <= 1e9, given <= 1e12
 
-  claim if Measurement.ohms(ohms, given).derive(present) returns derived {
-    0.998_99 * ohms <= derived.ratio * present <= 1.001_01 * ohms
+  claim if Measurement.ohms(ohms, given).derive(water) returns derived {
+    0.998_99 * ohms <= derived.ratio * known <= 1.001_01 * ohms
   }
 }
 
-// Fails if `fresh` is too far from the thermometer's water resistance to be drift. If it has none,
+// Fails if `fresh` is too far from the last known water resistance to be drift. If none is known,
 // there's nothing to check against.
-fn check_drift(fresh: Ohms, present: Ohms?) {
-  if present is some(known) and not is_near(fresh, known) {
+fn check_drift(fresh: Ohms, water: Water) {
+  if water.last_known() is some(known) and not is_near(fresh, known) {
+    which: error.Sentence = if water is :present(_) { "present" } else { "last known" }
     fail error.new(
       422,
-      "a plausible water resistance is within 0.1% of the present {known} ohms",
+      "a plausible water resistance is within 0.1% of the {which} {known} ohms",
       code: "implausible",
     )
   }

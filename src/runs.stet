@@ -66,10 +66,10 @@ fn convert(caller: SignedIn<Text>, request: Request, id: Str, run: Run) -> RunRe
 
   // The reply gives the divisor, and nothing but a bad divisor refuses a run.
   claim every current.look_up returned now {
-    present = now.calibration.snapshot.water_ohms
+    water = now.calibration.snapshot.water
     if run.ohms is none {
       succeeds and result.water_ohms is none
-    } else if (run.water_ohms else present) is some(by) and resistance.is_allowed(by, present) {
+    } else if (run.water_ohms else water.ohms()) is some(by) and resistance.is_allowed(by, water) {
       succeeds and result.water_ohms == by
     } else {
       fails
@@ -80,7 +80,7 @@ fn convert(caller: SignedIn<Text>, request: Request, id: Str, run: Run) -> RunRe
   water_ohms: Ohms? = if run.ohms is none {
     none
   } else {
-    resistance.checked_divisor(run.water_ohms, calibration.snapshot.water_ohms)
+    resistance.checked_divisor(run.water_ohms, calibration.snapshot.water)
   }
 
   values = run.ohms else run.ratios else panic("a run has ohms or ratios")

@@ -87,7 +87,7 @@ fn tabulate(caller: SignedIn<Text>, request: Request, id: Str, layout: Layout) -
       asked == id
         and result.revision == now.calibration.snapshot.revision
         and result.subrange == layout.subrange
-        and identical(result.water_ohms, now.calibration.snapshot.water_ohms)
+        and identical(result.water_ohms, now.calibration.snapshot.water.ohms())
         and every row in result.rows { is_from(now.calibration, layout.subrange, row) }
     }
   }
@@ -109,7 +109,7 @@ fn tabulate(caller: SignedIn<Text>, request: Request, id: Str, layout: Layout) -
   count = layout.row_count()
   Current { serial, calibration } = current.look_up(caller, request, id)
   fit = calibration.fit(layout.subrange) catch refusal { fail conversions.error_for(refusal) }
-  water_ohms = calibration.snapshot.water_ohms
+  water_ohms = calibration.snapshot.water.ohms()
 
   // The longest table takes about 0.1 s, which would hold up this core's other requests.
   rows = request.compute(() => {
@@ -132,7 +132,7 @@ spec fn is_from(calibration: Calibration, subrange: Subrange, row: Row) -> Bool 
     and (every point in required_points(subrange) {
       point.kelvin != row.kelvin or calibration.snapshot.ratios.get(point) == row.ratio
     })
-    and match calibration.snapshot.water_ohms {
+    and match calibration.snapshot.water.ohms() {
       some(water) => row.ohms is some(ohms) and ohms == row.ratio * water
       none => row.ohms is none
     }
