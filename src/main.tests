@@ -2070,6 +2070,63 @@ fn appoint(admin: TestClient, name: Str) -> Person {
   person
 }
 
+fn start_with_admin(name: Str, release: Str = "current") {
+  start(["ADMIN_NAME={name}", "ADMIN_PASSWORD={name} password", "RELEASE={release}"])
+}
+
+// Finds a member's role from what they may do, and changes nothing.
+fn role_of(client: TestClient) -> Role {
+  may_record = client.delete("/thermometers/none/points/tin").status()
+  may_appoint = client.put("/members/nobody/role", `{"role":"customer"}`).status()
+  match (may_record, may_appoint) {
+    (403, 403) => :customer
+    (404, 403) => :technician
+    (404, 404) => :admin
+    else => panic("no role gets {may_record} and {may_appoint}")
+  }
+}
+
+test "an admin who is replaced becomes a customer, until they're appointed again" with scenarios {
+  with_server(() => {
+    admin = enter("/login", "admin")
+    tess = appoint(admin.client, "tess")
+    path = "/thermometers/{admin.client.post("/thermometers", `{"serial":"S-1"}`).text_at("id")}"
+
+    start_with_admin("rita")
+    for replaced in [admin.client, log_in("admin")] {
+      expect record(replaced, path, "tin", "1.8926").status() == 403
+      expect replaced.put("/members/{tess.id}/role", `{"role":"customer"}`).status() == 403
+      expect replaced.get(path).status() == 404
+    }
+
+    expect role_of(tess.client) is :technician
+    expect log_in("rita").put("/members/{admin.id}/role", `{"role":"technician"}`).status() == 204
+    expect role_of(admin.client) is :technician
+  })
+}
+
+test "a start that adds nobody changes no role, and no password" with scenarios {
+  with_server(() => {
+    admin = log_in("admin")
+    (tess, ann) = (appoint(admin, "tess"), sign_up("ann"))
+    start_with_admin("rita")
+    clients = [log_in("rita"), admin, tess.client, ann.client]
+    for (name, password) in [
+      ("admin", "admin password"),
+      ("ann", "ann password"),
+      ("", ""),
+      ("rita", "a better one"),
+      ("tom", "short"),
+    ] {
+      start(["ADMIN_NAME={name}", "ADMIN_PASSWORD={password}"])
+      expect clients.map(client => role_of(client)) == [:admin, :customer, :technician, :customer]
+    }
+
+    expect anonymous().post("/login", "name=rita&password=a+better+one", :form).status() == 401
+    expect role_of(log_in("rita")) is :admin
+  })
+}
+
 fn lines_with(since: scenarios.Checkpoint, texts: [Str]) -> Int {
   since.log_lines().count(line => texts.all(text => line.contains(text)))
 }
