@@ -664,9 +664,10 @@ test "an industrial sensor is fitted, and so is a slip inside the bound" with sc
   })
 }
 
-// This stands for the releases that had no bound on a ratio. Its one route saves any reading.
+// This stands for the earlier releases. Its one route saves any reading, and it dismisses no admin.
 fn unbounded_main() {
   with saved_state.Store = database.open() {
+    members.add_admin_from_env("ADMIN_NAME", "ADMIN_PASSWORD", database, role: Role.admin.level)
     http.serve(
       "127.0.0.1",
       8090,
@@ -2124,6 +2125,82 @@ test "a start that adds nobody changes no role, and no password" with scenarios 
 
     expect anonymous().post("/login", "name=rita&password=a+better+one", :form).status() == 401
     expect role_of(log_in("rita")) is :admin
+  })
+}
+
+// Leaves the earlier admins as they are, and goes back to this release.
+fn add_admin_by_earlier_release(name: Str) {
+  start_with_admin(name, release: "unbounded")
+  start_with_admin(name)
+}
+
+type Name = admin | rita | tom | una
+
+type RoleStep = start_with(Name) | start_earlier_release_with(Name) | join(Name) | appoint(Name)
+
+type RoleSteps = List<RoleStep> where it.size <= 8
+
+data Holder { person: Person, role: Role }
+
+test "after any starts, no admin from before the latest is staff, unless appointed again" (
+  steps: RoleSteps,
+) with scenarios {
+  set_time_limit(2m)
+  scenarios.run(either_main, settings: admin_settings, () => {
+    var model = Map<Name, Holder>(), latest = Name.admin
+    model[:admin] = Holder { person: enter("/login", "admin"), role: :admin }
+    for step in steps {
+      match step {
+        :start_with(name) | :start_earlier_release_with(name) => {
+          is_current = step is :start_with(_)
+          if is_current {
+            start_with_admin(name.name)
+          } else {
+            add_admin_by_earlier_release(name.name)
+          }
+
+          if not model.has(name) {
+            for other in model.keys() {
+              if is_current and model[other].role is :admin { model[other].role = :customer }
+            }
+
+            model[name] = Holder { person: enter("/login", name.name), role: :admin }
+            latest = name
+          }
+        }
+        :join(name) => if not model.has(name) {
+          model[name] = Holder { person: sign_up(name.name), role: :customer }
+        }
+        :appoint(name) => if model.has(name) and model[name].role is not :admin {
+          url = "/members/{model[name].person.id}/role"
+          expect model[latest].person.client.put(url, `{"role":"technician"}`).status() == 204
+          model[name].role = :technician
+        }
+      }
+
+      for _, holder in model { expect role_of(holder.person.client) == holder.role }
+    }
+  })
+}
+
+test "whatever fails, a new admin is added and both earlier ones dismissed, or none of that"
+    with scenarios {
+  set_time_limit(2m)
+  scenarios.run(either_main, settings: admin_settings, () => {
+    add_admin_by_earlier_release("rita")
+    earlier = [log_in("admin"), log_in("rita")]
+    expect earlier.all(client => role_of(client) is :admin)
+
+    simulate(() => start_with_admin("tom"))
+    power_loss()
+    start_with_admin("")
+    is_added = anonymous().post("/login", "name=tom&password=tom+password", :form).status() == 200
+    for client in earlier {
+      expect role_of(client) == if is_added { :customer } else { :admin }
+    }
+
+    start_with_admin("tom")
+    expect role_of(log_in("tom")) is :admin and earlier.all(client => role_of(client) is :customer)
   })
 }
 
