@@ -30,6 +30,7 @@
 13. A table's ratios and its water resistance all come from the one revision that it gives.
 14. I never get a coefficient, a temperature or a row that rests on a point whose divisor differs from
     the last known water resistance by more than 0.1% of the larger.
+15. Once a new admin has been added, no earlier admin has the rights of staff, unless appointed again.
 
 ## Other rules
 - The scale is ITS-90, with its fixed points, subranges and deviation functions.

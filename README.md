@@ -31,6 +31,18 @@ The replies to the conversion and the run are:
     {"serial":"S-1042","revision":3,"subrange":"water_zinc","kelvin":401.02002,"celsius":127.87002,"ratio":1.5,"water_ohms":25.5}
     {"serial":"S-1042","revision":3,"water_ohms":25.5,"items":[{"ratio":1.5,"subrange":"water_zinc","kelvin":401.02002,"celsius":127.87002},{"error":"bad_request"}]}
 
+### Replacing an admin
+
+Restart the server with an `ADMIN_NAME` that no member has, and an `ADMIN_PASSWORD` of at least 8
+characters. Before any request is served, that adds the new admin and makes every earlier admin a
+customer. Both are saved, or neither. Technicians keep their role, including any whom the old admin
+appointed, and the new admin may appoint the old one as a technician.
+
+**A new `ADMIN_PASSWORD` alone does nothing,** and a start that adds nobody changes no role. If the name
+is taken, the password is too short or the change can't be saved, the server still starts, with the
+admins that it had. So check that the new one can log in and appoint. If an earlier release left several
+admins, they all stay until another is added.
+
 ## Routes
 
 Anyone may join, as a customer. Staff are the admin and the technicians whom an admin appoints. They
@@ -231,7 +243,9 @@ Proved of records and access:
 - No route changes or removes a reading, and only staff change thermometers, readings or certificates.
 - The step that applies a `PUT` changes a customer only if `customer` was given, and only for the
   thermometer named.
-- Only an admin can change a member's role, and only to technician or customer.
+- Of requests, only an admin's can change a member's role, and only to technician or customer.
+- The only other step that changes a role is the one that runs as an admin is added. It makes every
+  other admin a customer, and touches nobody else.
 - Only staff and a thermometer's customer can read its serial, readings or certificates. Any other
   customer who looks it up gets the same 404 as for a thermometer that doesn't exist.
 
@@ -279,6 +293,8 @@ Only tested:
 - Which refusal a bad resistance gets, and that a 400, 401, 403 or 404 comes before a 422.
 - That a resistance exactly 0.1% away is accepted, that a point whose divisor is that far away still
   counts, and that readings and fits show their ohms.
+- That a new admin and the dismissal of the earlier ones are saved together, before any request is
+  served, that their old tokens lose their rights, and that a start which adds nobody changes no role.
 - That data from before ohms were kept still opens. The test saves such readings by a stand-in for the
   earlier release.
 - That each removal of a certificate is logged once, and a refused one never. A crash at that moment

@@ -72,3 +72,8 @@ pub fn to_appoint(caller: Staff<Text>) -> members.Permission {
   if caller.role < Role.admin.level { fail error.forbidden() }
   members.as_staff(caller)
 }
+
+// A new admin replaces every earlier one.
+pub fn is_replaced_by(member: members.Member, admin: members.NewMember) -> Bool {
+  member.role >= Role.admin.level and member.id != admin.id
+}

@@ -1,9 +1,10 @@
-// Joining, logging in and out, and appointing technicians.
+// Joining, logging in and out, appointing technicians and replacing the admin.
 import error
 import json { Json }
 import server/account
 import server/http { Anyone, NoLimit, Request, Response, SignedIn, Staff }
 import server/members
+import server/saved_state { Tx }
 import server/verbs { Verbs }
 import ./access
 import ./roles { Role }
@@ -48,7 +49,7 @@ fn change_password(caller: SignedIn<Text>, request: Request, change: PasswordCha
   )
 }
 
-// Nobody outranks an admin, so one who was made here could never be dismissed.
+// Nobody outranks an admin, so one who was made here couldn't be dismissed here.
 table Appointment | role: Role {
   customer        | :customer
   technician      | :technician
@@ -67,4 +68,40 @@ fn set_role(caller: Staff<Text>, request: Request, id: Str, new: NewRole) -> Res
     members.set_role(edit tx, id, new.appointment.role.level, permission, database)
     http.empty(204)
   })
+}
+
+// Adds the admin that the settings name, unless that name has been used. The earlier admins are
+// dismissed in the same change.
+pub fn replace_admin_from_env() {
+  members.add_admin_from_env_with(
+    "ADMIN_NAME",
+    "ADMIN_PASSWORD",
+    database,
+    role: Role.admin.level,
+    (draft, admin) => dismiss_earlier_admins(edit draft.tx, admin),
+  )
+}
+
+fn dismiss_earlier_admins(edit tx: Tx, admin: members.NewMember) {
+  // This only makes customers, and only of earlier admins. The numbers don't come from `Role`.
+  claim before members.set_role(_, id, level) {
+    level == 0
+      and id != admin.id
+      and (old tx).members.list().items.any(member => member.id == id and member.role >= 2)
+  }
+
+  // It leaves none of them out.
+  claim if succeeds {
+    every member in (old tx).members.list().items {
+      member.role < 2
+        or member.id == admin.id
+        or tx.members.new_roles().has(members.NewRole { id: member.id, role: 0 })
+    }
+  }
+
+  for member in tx.members.list().items {
+    if access.is_replaced_by(member, admin) {
+      members.set_role(edit tx, member.id, Role.customer.level, members.allowed_by_app(), database)
+    }
+  }
 }

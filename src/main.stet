@@ -28,8 +28,11 @@ import ./thermometers
 // The only way to look inside a saved row is to pass the check in `access.open`.
 claim never uses private_rows.read_as except [access.open]
 
-// One route changes a member's role, and its claim says who may.
-claim never uses members.set_role except [accounts.set_role]
+// A member's role changes by one route, or when an admin is replaced. The claim on each says how.
+claim never uses members.set_role except [accounts.set_role, accounts.dismiss_earlier_admins]
+
+// The only way to dismiss an admin is to add another.
+claim never uses accounts.dismiss_earlier_admins except [accounts.replace_admin_from_env]
 
 // The only way to a cached fit starts by reading the thermometer's latest readings.
 claim never uses cached.Cache.ask except [current.look_up]
@@ -64,7 +67,7 @@ fn main() {
   http_config.validate(host)
   with saved_state.Store = database.open(saved_state.Options { files: certificates.quota }),
       settings.Given = settings.give(cached.new(current.Fitter {})) {
-    members.add_admin_from_env("ADMIN_NAME", "ADMIN_PASSWORD", database, role: Role.admin.level)
+    accounts.replace_admin_from_env()
     cores.each(config.core_count(port), _ => {
       http.serve(
         host,
