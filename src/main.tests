@@ -1368,6 +1368,30 @@ test "a table's row at one of its points has exactly the ratio that was recorded
   })
 }
 
+test "the ohms of a table's row at zinc convert back, and a ratio past zinc's doesn't"
+    with scenarios {
+  readings = each<List<(Text, Text)>>(
+    [("water", "25.5"), ("tin", "48.2613"), ("zinc", "65.4993"), ("water", "25.501")],
+    [("water", "25.6059"), ("tin", "48.4617"), ("zinc", "65.7713"), ("water", "25.6063")],
+  )
+
+  with_server(() => {
+    staff = log_in("admin")
+    path = register(staff, sign_up("ann"))
+    recorded = readings.map(((point, ohms)) => record_ohms(staff, path, point, ohms))
+    zinc = get_table(staff, path, "419.527", "419.527", "1")
+    ohms = zinc.json_at("rows.0.ohms")
+    alone = staff.get("{path}/temperature?ohms={ohms}")
+    expect alone.status() == 200 and alone.json_at("celsius") == "419.52700"
+    expect items_of(run(staff, path, "\{\"ohms\":[{ohms}]}")) == ["692.67700 water_zinc"]
+
+    expect zinc.json_at("rows.0.ratio") == recorded[2].json_at("ratio")
+    for ratio in [2.5686000001, number_at(zinc, "rows.0.ratio").nextafter(9.0)] {
+      expect is_refused(staff.get("{path}/temperature?ratio={ratio}"), 422, "no_subrange")
+    }
+  })
+}
+
 test "a table follows the latest readings" with scenarios {
   with_server(() => {
     staff = log_in("admin")
