@@ -31,6 +31,7 @@
 14. I never get a coefficient, a temperature or a row that rests on a point whose divisor differs from
     the last known water resistance by more than 0.1% of the larger.
 15. Once a new admin has been added, no earlier admin has the rights of staff, unless appointed again.
+16. A row's ohms, converted by the table's subrange at its revision, give that row's temperature.
 
 ## Other rules
 - The scale is ITS-90, with its fixed points, subranges and deviation functions.
@@ -61,10 +62,9 @@
   is. A subrange that isn't fitted is reported ahead of a row that's outside it.
 - A table's number gets 400 if it's written with more than five decimals, even zeros, or is beyond about
   ±9e13.
-- A row's ohms are a float's product, so at an end point, converting them may give a ratio that's just
-  past it, and is refused. The row's ratio always converts.
+- A row's ohms are just its ratio times the water resistance, unless that product wouldn't convert back.
 - A table gets 422 `implausible` if the water resistance is so absurd that a row's ohms wouldn't be a
-  finite number above 0.
+  finite number above 0, or would have too few digits to convert back.
 - An unknown name in the query of a conversion, a run or a table is reported ahead of a bad value or a
   404. Other routes ignore a query's unknown names. A `from` that isn't one of that list's cursors gets
   the first page.

@@ -140,7 +140,9 @@ pass `to_celsius`. For the thermometer above:
       {"celsius":300.00000,"kelvin":573.15000,"ratio":2.142595349579061,"ohms":54.63618141426605}]}
 
 `ratio` is the fitted curve's, unrounded, and at one of the subrange's own points it's the one that was
-recorded. `ohms` is that times the water resistance. If there's none, `ohms` and `water_ohms` are null.
+recorded. `ohms` is that times the water resistance, to a part in 10¹⁵. Converted by the table's subrange
+at its revision, each gives the row's temperature. With no water resistance, `ohms` and `water_ohms` are
+null.
 
 A missing, blank or malformed value gets 400. So does an unknown name (`unknown_name`), a `step` that
 isn't above 0, a `to_celsius` below `from_celsius`, or more than 10,000 rows. A subrange that isn't
@@ -234,7 +236,8 @@ Proved of any table that's given:
   `to_celsius`. There are at most 10,000, and none is outside the subrange.
 - Its subrange's fit and its water resistance are both from the revision that it gives.
 - A row at one of the subrange's points has the recorded ratio. Other rows are checked at run time.
-- Each row's ohms are its ratio times the water resistance, or null if there's none.
+- A row's ohms are null just when there's no water resistance. Otherwise they're its ratio times that, to
+  a part in 10¹⁵, from 1e-30 to 1e30 ohms. That they convert back is checked at run time.
 
 Proved of records and access:
 - A new reading has the point, and the ratio or the ohms, that were sent, and goes under the thermometer
@@ -274,6 +277,9 @@ Checked at run time:
 - Between the points, a table's ratio is found by a search, and is used only if it converts back to its
   row's temperature in all five decimals, which is the stated tolerance. It's proved that no row is given
   that doesn't convert back. That the search never misses, which would fail the request, is only tested.
+- A row's ohms are given only if they convert back to its temperature, by the table's subrange at its
+  revision. It's proved that no row skips that check. That such ohms are always found, unless the water
+  resistance is absurd, is only tested.
 - A fit from the cache is used only if it was made from the revision, ratios and water resistance that
   were just read.
 

@@ -1568,12 +1568,16 @@ test "each row of a table is the made-up thermometer's, and converts back to its
     for i, kelvin in kelvins {
       ratio = number_at(reply, "rows.{i}.ratio")
       expect (ratio / thermometer.ratio(kelvin) - 1.0).abs() < 1e-12
-      expect number_at(reply, "rows.{i}.ohms") == ratio * 25.5
+      ohms = number_at(reply, "rows.{i}.ohms")
+      expect (ohms / (ratio * 25.5) - 1.0).abs() <= 8e-16
+      expect ohms == ratio * 25.5 or kelvin == low or kelvin == high
       expect reply.json_at("rows.{i}.kelvin") == "{kelvin}"
 
-      back = staff.get("{path}/temperature?subrange={subrange.name}&ratio={ratio}")
-      for field in ["kelvin", "celsius"] {
-        expect reply.json_at("rows.{i}.{field}") == back.json_at(field)
+      for value in ["ratio={ratio}", "ohms={ohms}"] {
+        back = staff.get("{path}/temperature?subrange={subrange.name}&{value}")
+        for field in ["kelvin", "celsius"] {
+          expect reply.json_at("rows.{i}.{field}") == back.json_at(field)
+        }
       }
     }
   })

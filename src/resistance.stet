@@ -128,6 +128,8 @@ fn is_near(fresh: Ohms, known: Ohms) -> Bool {
     }
   }
 
+  claim if identical(fresh, known) { result }
+
   (fresh - known).abs() <= drift_share * known
 }
 

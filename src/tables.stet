@@ -108,45 +108,89 @@ fn tabulate(caller: SignedIn<Text>, request: Request, id: Str, layout: Layout) -
 
   count = layout.row_count()
   Current { serial, calibration } = current.look_up(caller, request, id)
-  fit = calibration.fit(layout.subrange) catch refusal { fail conversions.error_for(refusal) }
-  water_ohms = calibration.snapshot.water.ohms()
 
   // The longest table takes about 0.1 s, which would hold up this core's other requests.
   rows = request.compute(() => {
-    List.filled_by(count, i => row_at(fit, water_ohms, layout.from_celsius + layout.step * i))
+    List.filled_by(
+      count,
+      i => row_at(calibration, layout.subrange, layout.from_celsius + layout.step * i),
+    )
   })
 
   TableReply {
     serial,
     revision: calibration.snapshot.revision,
     subrange: layout.subrange,
-    water_ohms,
+    water_ohms: calibration.snapshot.water.ohms(),
     rows,
   }
 }
 
 // Whether the row's ratio converts to its temperature, is the recorded one if that's at one of the
-// subrange's points, and gives the row's ohms.
+// subrange's points, and gives the row's ohms, which convert to that temperature too.
 spec fn is_from(calibration: Calibration, subrange: Subrange, row: Row) -> Bool {
   calibration.covered(subrange, row.ratio) == row.kelvin
     and (every point in required_points(subrange) {
       point.kelvin != row.kelvin or calibration.snapshot.ratios.get(point) == row.ratio
     })
     and match calibration.snapshot.water.ohms() {
-      some(water) => row.ohms is some(ohms) and ohms == row.ratio * water
+      some(water) => row.ohms is some(ohms)
+        and is_product(ohms, row.ratio, water)
+        and Ratio.of(ohms / water) is some(quotient)
+        and calibration.covered(subrange, quotient) == row.kelvin
       none => row.ohms is none
     }
 }
 
-fn row_at(fit: Fit, water_ohms: Ohms?, celsius: Celsius) -> Row {
-  kelvin = conversions.to_kelvin(celsius) else fail outside(fit.subrange)
-  ratio = fit.ratio_at(kelvin) else fail outside(fit.subrange)
-  water = water_ohms else return Row { celsius, kelvin, ratio, ohms: none }
+// This leaves room for the product's own rounding, within a part in 10^15.
+spec fn is_product(ohms: Ohms, ratio: Ratio, water_ohms: Ohms) -> Bool {
+  product = ratio * water_ohms
+  if 1e-30 <= product <= 1e30 { (ohms - product).abs() <= 8e-16 * product } else { true }
+}
+
+// A row's ohms get its temperature, whether they're sent alone or in a run.
+pub proof fn ohms_convert_back(calibration: Calibration, subrange: Subrange, row: Row, ohms: Ohms) {
+  require is_from(calibration, subrange, row), identical(row.ohms, some(ohms))
+
+  claim conversions.temperature(calibration, :ohms(ohms, none), subrange).kelvin == row.kelvin
+}
+
+fn row_at(calibration: Calibration, subrange: Subrange, celsius: Celsius) -> Row {
+  claim if succeeds {
+    result.celsius == celsius and is_from(calibration, subrange, result)
+  }
+
+  fit = calibration.fit(subrange) catch refusal { fail conversions.error_for(refusal) }
+  kelvin = conversions.to_kelvin(celsius) else fail outside(subrange)
+  ratio = fit.ratio_at(kelvin) else fail outside(subrange)
+  water = calibration.snapshot.water.ohms() else return Row { celsius, kelvin, ratio, ohms: none }
 
   // A thermometer's first water resistance isn't checked, so it may be any size.
-  ohms = Ohms.of(ratio * water)
+  ohms = ohms_at(fit, water, ratio, kelvin)
     else fail error.new(422, "the water resistance is too absurd to give ohms", code: "implausible")
   Row { celsius, kelvin, ratio, ohms }
+}
+
+// The ohms that convert back to a row's temperature. At a subrange's end, rounding can put the
+// plain product just outside, so this also tries a float or two to each side. Returns none if
+// they're too large for a float, or too small to keep their digits.
+fn ohms_at(fit: Fit, water_ohms: Ohms, ratio: Ratio, kelvin: Kelvin) -> Ohms? {
+  proved require fit.convert(ratio) == kelvin
+
+  claim if result is some(ohms) { is_product(ohms, ratio, water_ohms) }
+  claim if result is some(ohms) {
+    Ratio.of(ohms / water_ohms) is some(quotient) and fit.convert(quotient) == kelvin
+  }
+
+  for nudge in [1.0, 1.0 - F64.epsilon(), 1.0 + F64.epsilon()] {
+    ohms = Ohms.of(ratio * water_ohms * nudge) else continue
+    quotient = Ratio.of(ohms / water_ohms) else continue
+
+    // Most quotients are the row's own ratio, which needn't be converted again.
+    if quotient == ratio or fit.convert(quotient) == kelvin { return ohms }
+  }
+
+  none
 }
 
 fn outside(subrange: Subrange) -> error.Error {
