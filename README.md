@@ -301,8 +301,8 @@ Only tested:
   counts, and that readings and fits show their ohms.
 - That a new admin and the dismissal of the earlier ones are saved together, before any request is
   served, that their old tokens lose their rights, and that a start which adds nobody changes no role.
-- That data from before ohms were kept still opens. The test saves such readings by a stand-in for the
-  earlier release.
+- That data from before ohms were kept still opens, and what becomes of the unchecked divisors and the
+  several admins that an earlier release could leave. The tests save those by a stand-in for it.
 - That each removal of a certificate is logged once, and a refused one never. A crash at that moment
   can lose the line, as NOTES.md says.
 - That a download stops when its reader loses access, and otherwise goes on.

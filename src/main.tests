@@ -10,8 +10,9 @@ import server/two_worlds
 import server/verbs { Verbs }
 import ./its90 { Kelvin }
 import ./model { Model }
+import ./resistance { Ohms }
 import ./state { Reading }
-import ./subranges { Measured, Subrange }
+import ./subranges { Subrange }
 
 const admin_settings: [Str] = ["ADMIN_NAME=admin", "ADMIN_PASSWORD=admin password"]
 
@@ -680,11 +681,20 @@ fn unbounded_main() {
   }
 }
 
-fn record_unbounded(caller: Staff<Text>, request: Request, id: Str, sent: Measured) -> Response {
+data Unchecked is json.Json {
+  point: its90.Point,
+  ratio: its90.Ratio,
+  ohms: Ohms?,
+  water_ohms: Ohms?,
+}
+
+fn record_unbounded(caller: Staff<Text>, request: Request, id: Str, sent: Unchecked) -> Response {
   database.write(request, caller, (state, tx) => {
     reading = Reading {
       point: sent.point,
       ratio: sent.ratio,
+      ohms: sent.ohms,
+      water_ohms: sent.water_ohms,
       recorded_by: tx.user_id,
       recorded_at: tx.now,
     }
@@ -1839,6 +1849,23 @@ test "after water with a ratio of 1, the last known water resistance checks and 
     expect staff.delete("{path}/points/water").status() == 200
     expect record(staff, path, "water", "1").status() == 201
     expect staff.get(slip).json_at("celsius") == "134.90553"
+  })
+}
+
+test "a point that an earlier release divided by an unchecked water_ohms is missing"
+    with scenarios {
+  scenarios.run(either_main, settings: admin_settings, () => {
+    staff = log_in("admin")
+    path = ohms_thermometer(staff, sign_up("ann"))
+    expect record(staff, path, "water", "1").status() == 201
+    start(["RELEASE=unbounded"])
+    expect record_ohms(staff, path, "tin", "47.41", `,"water_ohms":25.05,"ratio":1.8926`).status()
+      == 201
+    start(["RELEASE=current"])
+
+    expect missing_from(staff, path) == "tin"
+    expect is_refused(staff.get("{path}/temperature?ratio=1.5"), 422, "no_subrange")
+    expect shown(staff.get("{path}/readings"), "items.4.") == "1.892600000 47.41 25.05"
   })
 }
 
