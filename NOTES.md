@@ -40,8 +40,6 @@
 - The water point has to be recorded, since every subrange requires it.
 - A subrange ends at its lowest and highest points, so those that ITS-90 starts at 0 °C start at
   0.01 °C. The neon subrange is fitted to the hydrogen point too, but converts only down to neon's.
-- The points near 17 K and 20.3 K are 17.035 K and 20.27 K, so a technician has to correct each ratio
-  to that temperature.
 - A complete subrange with plausible ratios is still `inconsistent`, and converts nothing, if they
   don't rise with temperature, if its curve turns back between its ends or very nearly does, or if it
   misses one of its points. The readings are still recorded.

@@ -85,6 +85,31 @@ Each removal of a certificate leaves this line in the log, which is standard err
 
     certificate removed: CERTIFICATE_ID sha256 "HASH" thermometer THERMOMETER_ID by MEMBER_ID
 
+### Fixed points
+
+Each reading is taken to be at its point's temperature below. **A ratio that was measured at any other
+temperature must be corrected to that one before it's recorded,** and so must ohms, since a reading can't
+show where it was taken. That matters most at `hydrogen_17k` and `hydrogen_20k`, which ITS-90 also lets a
+lab measure near 17.0 K and 20.3 K. Uncorrected ratios from there are fitted with no warning, and put a
+conversion at 15 K out by about 0.1 K.
+
+| Point | Kelvin | Celsius |
+|-|-|-|
+| `hydrogen` | 13.8033 | −259.3467 |
+| `hydrogen_17k` | 17.035 | −256.115 |
+| `hydrogen_20k` | 20.27 | −252.88 |
+| `neon` | 24.5561 | −248.5939 |
+| `oxygen` | 54.3584 | −218.7916 |
+| `argon` | 83.8058 | −189.3442 |
+| `mercury` | 234.3156 | −38.8344 |
+| `water` | 273.16 | 0.01 |
+| `gallium` | 302.9146 | 29.7646 |
+| `indium` | 429.7485 | 156.5985 |
+| `tin` | 505.078 | 231.928 |
+| `zinc` | 692.677 | 419.527 |
+| `aluminum` | 933.473 | 660.323 |
+| `silver` | 1234.93 | 961.78 |
+
 ### Ohms
 
 A thermometer's *water resistance* is the `ohms` of its latest water reading, whose ratio is recorded
