@@ -1,10 +1,6 @@
 # Notes
 
 ## Open questions
-- **Is it right to refuse a table that has a row outside its subrange?** The ticket has the rows run
-  from `from_celsius` to `to_celsius`, and doesn't mention the subrange's ends. Rule 2 forbids such a
-  row, so the whole table gets 422 `out_of_range`, and isn't cut short or extrapolated. That includes
-  a row at 0 °C by a subrange that starts at water's 0.01 °C.
 - **Are the scale's constants right?** They were written without the published text at hand, and
   haven't been compared with it. They agree with the scale's table of reference ratios and with its
   inverse functions, which were written the same way, so compare src/its90.stet with the text before
@@ -56,6 +52,8 @@
   left out.
 - A conversion of a ratio just past an end point's is refused, even if its temperature would round to
   that point's.
+- One row outside the subrange refuses the whole table, which isn't cut short or extrapolated. That
+  includes a row at 0 °C by a subrange that starts at water's 0.01 °C.
 - Only a table's rows have to be within its subrange, so `to_celsius` may be past the end if no row
   is. A subrange that isn't fitted is reported ahead of a row that's outside it.
 - A table's number gets 400 if it's written with more than five decimals, even zeros, or is beyond about

@@ -1,5 +1,8 @@
 # Reviews
 
+Each review describes the service at its commit. Gaps 1, 2, 6, 8, 9 and 12 have since been settled by the
+owner, and README.md says what holds now.
+
 ## 2027-01-07, at 893b5b5
 
 **No bug found.** All of this was tried on the built server.
