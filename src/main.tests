@@ -11,45 +11,18 @@ import server/verbs { Verbs }
 import ./its90 { Kelvin }
 import ./model { Model }
 import ./resistance { Ohms }
+import ./scenes/helpers {
+  Person, Varied, Which, appoint, at_100_celsius, attach, column, converted, converted_ohms,
+  details, enter, get_table, is_refused, items_of, log_in, missing_from, model_thermometer,
+  names_at, number_at, ohms_thermometer, out_of_order, record, record_ohms, refuses_name, register,
+  run, scan, shown, sign_up, subrange_table, table_query, zinc_thermometer,
+}
 import ./state { Reading }
 import ./subranges { Subrange }
 
-const admin_settings: [Str] = ["ADMIN_NAME=admin", "ADMIN_PASSWORD=admin password"]
+pub const admin_settings: [Str] = ["ADMIN_NAME=admin", "ADMIN_PASSWORD=admin password"]
 
-fn with_server(scene: fn()) { scenarios.run(main, settings: admin_settings, scene) }
-
-data Person { id: Text, token: Text, client: TestClient }
-
-fn enter(path: Str, name: Str) -> Person {
-  reply = anonymous().post(path, "name={name}&password={name}+password", :form)
-  Person {
-    id: reply.text_at("id"),
-    token: reply.text_at("token"),
-    client: as_user(name).with_login(reply),
-  }
-}
-
-fn sign_up(name: Str) -> Person { enter("/join", name) }
-
-fn log_in(name: Str) -> TestClient { enter("/login", name).client }
-
-fn details(serial: Str, customer: Str) -> Text {
-  json.object().put("serial", serial).put("customer", customer).finish()
-}
-
-// Returns the new thermometer's path.
-fn register(staff: TestClient, customer: Person, serial: Str = "S-1") -> Text {
-  id = staff.post("/thermometers", details(serial, customer.id)).text_at("id")
-  "/thermometers/{id}"
-}
-
-fn record(staff: TestClient, path: Str, point: Str, ratio: Str) -> Reply {
-  staff.post("{path}/readings", "\{\"point\":\"{point}\",\"ratio\":{ratio}}")
-}
-
-fn is_refused(reply: Reply, status: Int, code: Str) -> Bool {
-  reply.status() == status and reply.text_at("error") == code
-}
+pub fn with_server(scene: fn()) { scenarios.run(main, settings: admin_settings, scene) }
 
 test "staff register a thermometer for a customer or for the lab" with scenarios {
   with_server(() => {
@@ -176,10 +149,6 @@ fn record_once(staff: TestClient, path: Str, i: Int) -> Reply {
   record(staff.with_header("idempotency-key", "key-{i}"), path, "tin", "1.89{i + 1}")
 }
 
-fn number_at(reply: Reply, path: Str) -> F64 {
-  reply.json_at(path).to_float() else panic("{path} isn't a number")
-}
-
 // What `a` has to be in the subrange from water to gallium, to 1e-7.
 fn gallium_coefficient(ratio: F64) -> F64 { (ratio - 1.11813889) / (ratio - 1.0) }
 
@@ -187,15 +156,6 @@ fn has_gallium_fit(fits: Reply, ratio: F64) -> Bool {
   a = number_at(fits, "subranges.water_gallium.coefficients.a")
   (a - gallium_coefficient(ratio)).abs() < 1e-7
 }
-
-// Each of these is plausible, but hydrogen's is above neon's, so `neon_water` is inconsistent.
-const out_of_order: List<(Text, Text)> = [
-  ("hydrogen", "0.014"),
-  ("neon", "0.00866"),
-  ("oxygen", "0.09191"),
-  ("argon", "0.21602"),
-  ("mercury", "0.84417"),
-]
 
 test "a subrange is fitted once all of its points are measured" with scenarios {
   with_server(() => {
@@ -268,8 +228,6 @@ test "technicians who record at the same time never see a fit from before their 
 }
 
 // With few points and ratios, a history often goes back to an earlier one, whose fit was cached.
-type Which = first | second
-type Varied = mercury | gallium
 type Nudge = Int where 0 <= it <= 2
 type Step = measure(Which, Varied, Nudge) | withdraw(Which, Varied) | restart
 type Steps = List<Step> where it.size <= 20
@@ -351,16 +309,6 @@ test "a long history buries no point, and is listed in full" with scenarios {
   })
 }
 
-// Registers a thermometer with a fit from water to zinc, and returns its path.
-fn zinc_thermometer(staff: TestClient, customer: Person) -> Text {
-  path = register(staff, customer)
-  for (point, ratio) in [("water", "1"), ("tin", "1.8926"), ("zinc", "2.5686")] {
-    expect record(staff, path, point, ratio).status() == 201
-  }
-
-  path
-}
-
 test "a ratio is converted by the latest readings" with scenarios {
   with_server(() => {
     (staff, ann) = (log_in("admin"), sign_up("ann"))
@@ -377,30 +325,6 @@ test "a ratio is converted by the latest readings" with scenarios {
   })
 }
 
-// This is README.md's table. The claims take the code's word for a subrange's ends and points.
-const subrange_table: List<(Text, Text, Text, Text)> = [
-  ("water_gallium", "273.16000", "302.91460", "water gallium"),
-  ("mercury_gallium", "234.31560", "302.91460", "mercury water gallium"),
-  ("water_indium", "273.16000", "429.74850", "water indium"),
-  ("argon_water", "83.80580", "273.16000", "argon mercury water"),
-  ("oxygen_water", "54.35840", "273.16000", "oxygen argon mercury water"),
-  ("water_tin", "273.16000", "505.07800", "water indium tin"),
-  ("neon_water", "24.55610", "273.16000", "hydrogen neon oxygen argon mercury water"),
-  (
-    "hydrogen_water",
-    "13.80330",
-    "273.16000",
-    "hydrogen hydrogen_17k hydrogen_20k neon oxygen argon mercury water",
-  ),
-  ("water_zinc", "273.16000", "692.67700", "water tin zinc"),
-  ("water_aluminum", "273.16000", "933.47300", "water tin zinc aluminum"),
-  ("water_silver", "273.16000", "1234.93000", "water tin zinc aluminum silver"),
-]
-
-fn names_at(reply: Reply, path: Str) -> List<Text> {
-  json.decode<Map<Text, json.RawJson>>(reply.json_at(path)).keys()
-}
-
 test "a new thermometer lacks every point of every subrange" with scenarios {
   with_server(() => {
     staff = log_in("admin")
@@ -413,16 +337,6 @@ test "a new thermometer lacks every point of every subrange" with scenarios {
       expect json.decode<List<Text>>(fits.json_at("subranges.{name}.missing")).join(" ") == points
     }
   })
-}
-
-// Registers a made-up thermometer, measured at its subrange's points, and returns its path.
-fn model_thermometer(staff: TestClient, thermometer: Model) -> Text {
-  path = register(staff, sign_up("ann"))
-  for point, ratio in thermometer.ratios() {
-    expect record(staff, path, point.name, "{ratio}").status() == 201
-  }
-
-  path
 }
 
 test "each subrange sends a made-up thermometer's coefficients and temperatures" with scenarios {
@@ -492,12 +406,6 @@ test "a refused conversion says why" with scenarios {
   })
 }
 
-// An empty name, as in `?=1`, leaves the reply no field to give.
-fn refuses_name(reply: Reply, name: Str) -> Bool {
-  is_refused(reply, 400, "unknown_name")
-    and json.parse(reply.body).at("field").opt_text() == if name == "" { none } else { some(name) }
-}
-
 test "a conversion with a misspelled subrange is refused" with scenarios {
   with_server(() => {
     staff = log_in("admin")
@@ -553,12 +461,6 @@ test "a name is known only if it's spelled exactly, and only a conversion minds"
 
     expect attach(staff, path, name: "scan.pdf&subrang=water_tin").status() == 201
   })
-}
-
-// Returns the revision, the subrange and the temperature.
-fn converted(client: TestClient, path: Str, ratio: Str) -> Text {
-  reply = client.get("{path}/temperature?ratio={ratio}")
-  "{reply.int_at("revision")} {reply.text_at("subrange")} {reply.json_at("kelvin")}"
 }
 
 test "a mistyped ratio is refused, and changes nothing" with scenarios {
@@ -704,7 +606,7 @@ fn record_unbounded(caller: Staff<Text>, request: Request, id: Str, sent: Unchec
   })
 }
 
-fn either_main() -> u8 {
+pub fn either_main() -> u8 {
   if Env.get("RELEASE") != "unbounded" { return main() }
   unbounded_main() catch _ { return 1 }
   0
@@ -739,27 +641,6 @@ test "a mistyped ratio that an earlier release saved is listed, and never fitted
     expect staff.get("{path}/fits").text_at("subranges.water_gallium.status") == "fitted"
     expect staff.get("{path}/readings").json_at("items.3.ratio") == "11.1812"
   })
-}
-
-// `more` is any other members of the body, each after a comma.
-fn record_ohms(staff: TestClient, path: Str, point: Str, ohms: Str, more: Str = "") -> Reply {
-  staff.post("{path}/readings", "\{\"point\":\"{point}\",\"ohms\":{ohms}{more}}")
-}
-
-// This is `zinc_thermometer`, recorded in ohms.
-fn ohms_thermometer(staff: TestClient, customer: Person) -> Text {
-  path = register(staff, customer)
-  for (point, ohms) in [("water", "25.5"), ("tin", "48.2613"), ("zinc", "65.4993")] {
-    expect record_ohms(staff, path, point, ohms).status() == 201
-  }
-
-  path
-}
-
-// Returns a reading's ratio to nine decimals, its ohms, and what they were divided by.
-fn shown(reply: Reply, at: Str = "") -> Text {
-  ratio = number_at(reply, "{at}ratio").to_fixed(9)
-  "{ratio} {reply.json_at("{at}ohms")} {reply.json_at("{at}water_ohms")}"
 }
 
 test "ohms are divided by the water resistance, and fitted like any ratio" with scenarios {
@@ -876,12 +757,6 @@ test "readings recorded at once are each checked against the water reading befor
   })
 }
 
-// Returns the temperature, and what the ohms were divided by.
-fn converted_ohms(client: TestClient, path: Str, query: Str) -> Text {
-  reply = client.get("{path}/temperature?ohms={query}")
-  "{reply.json_at("kelvin")} {reply.json_at("water_ohms")}"
-}
-
 test "ohms are converted as their ratio is, by the latest water resistance" with scenarios {
   with_server(() => {
     (staff, ann) = (log_in("admin"), sign_up("ann"))
@@ -987,17 +862,6 @@ test "readings that an earlier release saved have no ohms, and take any water_oh
     expect items_of(run(staff, path, `{"ohms":[150],"water_ohms":100}`)) == ["401.02002 water_zinc"]
     expect record_ohms(staff, path, "gallium", "111.812", `,"water_ohms":100`).status() == 201
     expect staff.get("{path}/fits").json_at("water_ohms") == "null"
-  })
-}
-
-fn run(client: TestClient, path: Str, body: Str) -> Reply {
-  client.post("{path}/temperatures", body)
-}
-
-// Returns each item's error, or else its temperature and subrange.
-fn items_of(reply: Reply) -> List<Text> {
-  json.parse(reply.body).at("items").list(f: item => {
-    item.at("error").opt_text() else "{item.at("kelvin").json()} {item.at("subrange").text()}"
   })
 }
 
@@ -1321,26 +1185,6 @@ test "a reply that races a new water reading is wholly from before it, or from a
   })
 }
 
-fn table_query(from: Str, to: Str, step: Str, subrange: Str = "water_zinc") -> Text {
-  "subrange={subrange}&from_celsius={from}&to_celsius={to}&step={step}"
-}
-
-fn get_table(
-  client: TestClient,
-  path: Str,
-  from: Str,
-  to: Str,
-  step: Str,
-  subrange: Str = "water_zinc",
-) -> Reply {
-  client.get("{path}/table?{table_query(from, to, step, subrange)}")
-}
-
-// Returns one field of each row, to this many decimals.
-fn column(reply: Reply, name: Str, places: Int) -> Text {
-  json.parse(reply.body).at("rows").list(f: row => row.at(name).float().to_fixed(places)).join(" ")
-}
-
 test "a table gives the ratio and the ohms at each step that doesn't pass its end" with scenarios {
   with_server(() => {
     (staff, ann) = (log_in("admin"), sign_up("ann"))
@@ -1414,12 +1258,6 @@ test "a table follows the latest readings" with scenarios {
     _ = staff.delete("{path}/points/tin")
     expect is_refused(get_table(staff, path, "100", "100", "1"), 422, "incomplete")
   })
-}
-
-// Returns the revision, the ratio and the ohms.
-fn at_100_celsius(client: TestClient, path: Str) -> Text {
-  reply = get_table(client, path, "100", "100", "1")
-  "{reply.int_at("revision")} {column(reply, "ratio", 7)} {column(reply, "ohms", 5)}"
 }
 
 test "a table has no ohms if the thermometer has no water resistance" with scenarios {
@@ -1615,13 +1453,6 @@ test "a table that races new readings is wholly from the revision that it gives"
 fn correct_water(staff: TestClient, path: Str, ohms: Str) {
   expect staff.delete("{path}/points/water").status() == 200
   expect record_ohms(staff, path, "water", ohms).status() == 201
-}
-
-// Returns the points that a subrange lacks.
-fn missing_from(client: TestClient, path: Str, subrange: Str = "water_zinc") -> Text {
-  fit = json.parse(client.get("{path}/fits").json_at("subranges.{subrange}"))
-  if fit.at("status").text() != "incomplete" { return "" }
-  fit.at("missing").list(f: point => point.text()).join(" ")
 }
 
 test "points that were divided by a mistyped water resistance are missing once it's corrected"
@@ -1869,13 +1700,6 @@ test "a point that an earlier release divided by an unchecked water_ohms is miss
   })
 }
 
-const scan: [u8] = ['%', 'P', 'D', 'F', 0, 255, 13, 10, 200]
-
-fn attach(staff: TestClient, path: Str, name: Str = "scan.pdf", bytes: [u8] = scan) -> Reply {
-  staff.with_header("content-type", "application/pdf")
-    .call_with_bytes("POST", "{path}/certificates?name={name}", bytes)
-}
-
 test "a certificate comes back as it was sent, to staff and its customer alone" with scenarios {
   with_server(() => {
     (staff, ann, bo) = (log_in("admin"), sign_up("ann"), sign_up("bo"))
@@ -2120,13 +1944,7 @@ test "staff remove a certificate that was attached by mistake" with scenarios {
   })
 }
 
-fn appoint(admin: TestClient, name: Str) -> Person {
-  person = sign_up(name)
-  expect admin.put("/members/{person.id}/role", `{"role":"technician"}`).status() == 204
-  person
-}
-
-fn start_with_admin(name: Str, release: Str = "current") {
+pub fn start_with_admin(name: Str, release: Str = "current") {
   start(["ADMIN_NAME={name}", "ADMIN_PASSWORD={name} password", "RELEASE={release}"])
 }
 
