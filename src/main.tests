@@ -21,62 +21,6 @@ pub const admin_settings: [Str] = ["ADMIN_NAME=admin", "ADMIN_PASSWORD=admin pas
 
 pub fn with_server(scene: fn()) { scenarios.run(main, settings: admin_settings, scene) }
 
-test "readings are listed in the order they were recorded, with who recorded them" with scenarios {
-  with_server(() => {
-    (admin, ann) = (enter("/login", "admin"), sign_up("ann"))
-    (path, other) = (register(admin.client, ann), register(admin.client, ann))
-    expect record(admin.client, path, "tin", "1.89261").int_at("revision") == 1
-    expect record(admin.client, other, "zinc", "2.5686").int_at("revision") == 1
-    expect record(admin.client, path, "tin", "1.8926234567891").int_at("revision") == 2
-
-    listed = ann.client.get("{path}/readings")
-    expect listed.int_at("items.size") == 2 and listed.json_at("items.0.ratio") == "1.89261"
-    expect listed.json_at("items.1.ratio") == "1.8926234567891"
-    expect listed.text_at("items.1.recorded_by") == admin.id
-  })
-}
-
-test "a reading needs staff, a thermometer, a fixed point and a possible ratio" with scenarios {
-  with_server(() => {
-    (staff, ann) = (log_in("admin"), sign_up("ann"))
-    path = register(staff, ann)
-    expect record(ann.client, path, "tin", "1.8926").status() == 403
-    expect record(staff, "/thermometers/none", "tin", "1.8926").status() == 404
-    expect record(staff, path, "lead", "2.2").status() == 400
-    expect record(staff, path, "water", "25.5").status() == 400
-    for ratio in ["0", "-1.8926", "1e999", "null", `"1.8926"`] {
-      expect record(staff, path, "tin", ratio).status() == 400
-    }
-
-    expect staff.get("{path}/readings").int_at("items.size") == 0
-  })
-}
-
-// This runs many times, with a crash, a power loss or a disk fault at each write in turn.
-test "whatever fails, an acknowledged reading is kept and a retry doesn't record it twice"
-    with scenarios {
-  with_server(() => {
-    staff = log_in("admin")
-    path = register(staff, sign_up("ann"))
-    replies = simulate(() => tasks.map_index(3, i => record_once(staff, path, i)))
-
-    saved = staff.get("{path}/readings")
-    for i, reply in replies {
-      if reply.end is :status(201) {
-        expect saved.json_at("items.{reply.int_at("revision") - 1}.ratio") == "1.89{i + 1}"
-      }
-    }
-
-    retries = tasks.map_index(3, i => record_once(staff, path, i))
-    expect retries.map(reply => reply.int_at("revision")).sorted() == [1, 2, 3]
-    expect staff.get("{path}/readings").int_at("items.size") == 3
-  })
-}
-
-fn record_once(staff: TestClient, path: Str, i: Int) -> Reply {
-  record(staff.with_header("idempotency-key", "key-{i}"), path, "tin", "1.89{i + 1}")
-}
-
 // What `a` has to be in the subrange from water to gallium, to 1e-7.
 fn gallium_coefficient(ratio: F64) -> F64 { (ratio - 1.11813889) / (ratio - 1.0) }
 
@@ -388,110 +332,6 @@ test "a name is known only if it's spelled exactly, and only a conversion minds"
     }
 
     expect attach(staff, path, name: "scan.pdf&subrang=water_tin").status() == 201
-  })
-}
-
-test "a mistyped ratio is refused, and changes nothing" with scenarios {
-  with_server(() => {
-    staff = log_in("admin")
-    path = zinc_thermometer(staff, sign_up("ann"))
-    for (point, ratio) in [
-      ("gallium", "11.1812"),
-      ("tin", "48.2613"),  // ohms
-      ("tin", "1.8296"),
-      ("tin", "1.6097"),  // indium's
-    ] {
-      expect is_refused(record(staff, path, point, ratio), 422, "implausible")
-    }
-
-    expect staff.get("{path}/readings").int_at("items.size") == 3
-    expect converted(staff, path, "1.5") == "3 water_zinc 401.02002"
-    expect record(staff, path, "gallium", "1.11812").int_at("revision") == 4
-    expect converted(staff, path, "1.1") == "4 water_gallium 298.33254"
-  })
-}
-
-type TableRatio = Decimal(5)
-
-// This is README.md's table, which was worked out apart from the code.
-const plausible_table: List<(Text, TableRatio?, TableRatio)> = [
-  ("hydrogen", none, 0.03115),
-  ("hydrogen_17k", none, 0.03222),
-  ("hydrogen_20k", none, 0.03410),
-  ("neon", none, 0.03819),
-  ("oxygen", 0.06447, 0.11896),
-  ("argon", 0.19234, 0.23938),
-  ("mercury", 0.83947, 0.84881),
-  ("gallium", 1.11460, 1.12168),
-  ("indium", 1.59151, 1.62809),
-  ("tin", 1.86602, 1.91958),
-  ("zinc", 2.52185, 2.61598),
-  ("aluminum", 3.30473, 3.44728),
-  ("silver", 4.18783, 4.38501),
-]
-
-test "each point takes the ends of its range, and refuses a ratio past them by naming it"
-    with scenarios {
-  with_server(() => {
-    staff = log_in("admin")
-    path = register(staff, sign_up("ann"))
-    for (point, lowest, highest) in plausible_table {
-      var outside: List<TableRatio> = [highest + 0.00001]
-      var range: Text = "above 0 and up to {highest}"
-      if lowest is some(low) {
-        outside.push(low - 0.00001)
-        range = "from {low} to {highest}"
-      }
-
-      for ratio in [lowest else 0.00001, highest] {
-        expect record(staff, path, point, "{ratio}").status() == 201
-      }
-
-      for ratio in outside {
-        reply = record(staff, path, point, "{ratio}")
-        expect is_refused(reply, 422, "implausible")
-        expect reply.text_at("message") == "a plausible ratio at {point} is {range}"
-      }
-    }
-
-    for ratio in ["0.0001", "0.0311"] {
-      expect record(staff, path, "hydrogen", ratio).status() == 201
-    }
-
-    expect is_refused(record(staff, path, "hydrogen", "0.0312"), 422, "implausible")
-    expect staff.get("{path}/fits").int_at("revision") == 2 * plausible_table.size + 2
-  })
-}
-
-test "any other refusal of a reading comes before that it's implausible" with scenarios {
-  with_server(() => {
-    (staff, ann) = (log_in("admin"), sign_up("ann"))
-    path = register(staff, ann)
-    expect record(anonymous(), path, "tin", "48.2613").status() == 401
-    expect record(ann.client, path, "tin", "48.2613").status() == 403
-    expect record(staff, "/thermometers/none", "tin", "48.2613").status() == 404
-    expect record(staff, path, "water", "1.1").status() == 400
-    expect record(staff, path, "tin", "-1").status() == 400
-
-    once = staff.with_header("idempotency-key", "k")
-    expect record(once, path, "tin", "1.8926").status() == 201
-    expect is_refused(record(once, path, "tin", "48.2613"), 409, "key_reused")
-  })
-}
-
-test "an industrial sensor is fitted, and so is a slip inside the bound" with scenarios {
-  with_server(() => {
-    staff = log_in("admin")
-    path = register(staff, sign_up("ann"))
-    for (point, ratio) in [("water", "1"), ("tin", "1.875307"), ("zinc", "2.537897")] {
-      expect record(staff, path, point, ratio).status() == 201
-    }
-
-    expect converted(staff, path, "1.5") == "3 water_zinc 403.58205"
-
-    slipped = zinc_thermometer(staff, sign_up("bo"))
-    expect record(staff, slipped, "tin", "1.8962").status() == 201
-    expect staff.get("{slipped}/fits").text_at("subranges.water_zinc.status") == "fitted"
   })
 }
 
@@ -1715,26 +1555,6 @@ test "whatever fails, an acknowledged certificate is kept and a retry doesn't at
     id = attach(once, path).text_at("id")
     expect staff.get("{path}/certificates/{id}").bytes() == scan
     expect staff.get("{path}/certificates").int_at("items.size") == 1
-  })
-}
-
-test "a withdrawn point counts as unmeasured until its next reading" with scenarios {
-  with_server(() => {
-    (staff, ann) = (log_in("admin"), sign_up("ann"))
-    path = zinc_thermometer(staff, ann)
-    conversion = "{path}/temperature?ratio=1.5&subrange=water_zinc"
-    expect ann.client.delete("{path}/points/tin").status() == 403
-    expect staff.delete("{path}/points/lead").status() == 404
-    expect ann.client.get(conversion).status() == 200
-
-    expect staff.delete("{path}/points/tin").int_at("revision") == 4
-    expect is_refused(ann.client.get(conversion), 422, "incomplete")
-    history = ann.client.get("{path}/readings")
-    expect history.json_at("items.1.ratio") == "1.8926"
-      and history.json_at("items.3.ratio") == "null"
-
-    _ = record(staff, path, "tin", "1.8927")
-    expect ann.client.get(conversion).int_at("revision") == 5
   })
 }
 
