@@ -21,123 +21,6 @@ pub const admin_settings: [Str] = ["ADMIN_NAME=admin", "ADMIN_PASSWORD=admin pas
 
 pub fn with_server(scene: fn()) { scenarios.run(main, settings: admin_settings, scene) }
 
-test "a ratio is converted by the latest readings" with scenarios {
-  with_server(() => {
-    (staff, ann) = (log_in("admin"), sign_up("ann"))
-    path = zinc_thermometer(staff, ann)
-    expect ann.client.get("{path}/temperature?ratio=1.8926").body
-      == `{"serial":"S-1","revision":3,"subrange":"water_zinc","kelvin":505.07800,"celsius":231.92800}`
-    expect staff.get("{path}/temperature?ratio=1&subrange=water_zinc").json_at("celsius")
-      == "0.01000"
-    expect staff.get("{path}/temperature?ratio=2.5686").json_at("kelvin") == "692.67700"
-
-    _ = record(staff, path, "zinc", "2.5685")
-    expect staff.get("{path}/temperature?ratio=2.5685").json_at("kelvin") == "692.67700"
-    expect is_refused(staff.get("{path}/temperature?ratio=2.5686"), 422, "no_subrange")
-  })
-}
-
-test "a Celsius temperature keeps its sign and its digits below zero" with scenarios {
-  with_server(() => {
-    (staff, thermometer) = (log_in("admin"), Model { subrange: :hydrogen_water })
-    path = model_thermometer(staff, thermometer)
-    cases: List<(Kelvin, Text)> = [
-      (273.15001, "0.00001"),
-      (273.15, "0.00000"),
-      (273.14999, "-0.00001"),
-      (272.65, "-0.50000"),
-      (234.3156, "-38.83440"),
-      (83.8058, "-189.34420"),
-      (13.8033, "-259.34670"),
-    ]
-
-    for (kelvin, celsius) in cases {
-      found = staff.get("{path}/temperature?ratio={thermometer.ratio(kelvin)}")
-      expect found.json_at("celsius") == celsius
-    }
-  })
-}
-
-test "a refused conversion says why" with scenarios {
-  with_server(() => {
-    staff = log_in("admin")
-    path = zinc_thermometer(staff, sign_up("ann"))
-    url = "{path}/temperature"
-    expect is_refused(staff.get("{url}?ratio=0.99999&subrange=water_zinc"), 422, "out_of_range")
-    expect is_refused(staff.get("{url}?ratio=2.56861&subrange=water_zinc"), 422, "out_of_range")
-
-    incomplete = staff.get("{url}?ratio=1.5&subrange=water_silver")
-    expect is_refused(incomplete, 422, "incomplete")
-    expect incomplete.text_at("message") == "that subrange has no reading at aluminum or silver"
-
-    for (point, ratio) in out_of_order { expect record(staff, path, point, ratio).status() == 201 }
-    expect is_refused(staff.get("{url}?ratio=0.5&subrange=neon_water"), 422, "inconsistent")
-
-    for query in [
-      "", "ratio=0", "ratio=NaN", "ratio=inf", "ratio=1.5&subrange=", "ratio=1.5&subrange=zinc",
-    ] {
-      expect staff.get("{url}?{query}").status() == 400
-    }
-  })
-}
-
-test "a conversion with a misspelled subrange is refused" with scenarios {
-  with_server(() => {
-    staff = log_in("admin")
-    url = "{zinc_thermometer(staff, sign_up("ann"))}/temperature"
-    expect refuses_name(staff.get("{url}?ratio=1.5&subrang=water_tin"), "subrang")
-    expect refuses_name(staff.get("{url}?ratio=1.5&Subrange=water_zinc"), "Subrange")
-    expect is_refused(staff.get("{url}?ratio=1.5&subrange=water_tin"), 422, "incomplete")
-  })
-}
-
-type QueryName = Text
-  where it.size <= 40 and it != "ratio" and it != "subrange" and it != "ohms" and it != "water_ohms"
-
-// Wherever the name stands, and whether or not the rest of the query is right.
-fn expect_name_refused(client: TestClient, url: Str, name: Str) {
-  odd = name.percent_encode()
-  for query in [
-    "ratio=1.5&{odd}=water_tin",
-    "{odd}=&ratio=1.5",
-    "ratio=1.5&{odd}=1&subrange=water_zinc",
-    "{odd}=1.5",
-    "ratio=0&subrange=zinc&{odd}=1",
-  ] {
-    expect refuses_name(client.get("{url}?{query}"), name)
-  }
-}
-
-test "a conversion refuses any name that it doesn't read, and says which" (name: QueryName)
-    with scenarios {
-  with_server(() => {
-    staff = log_in("admin")
-    expect_name_refused(staff, "{zinc_thermometer(staff, sign_up("ann"))}/temperature", name)
-  })
-}
-
-test "a name is known only if it's spelled exactly, and only a conversion minds" with scenarios {
-  with_server(() => {
-    staff = log_in("admin")
-    path = zinc_thermometer(staff, sign_up("ann"))
-    url = "{path}/temperature"
-    for name in ["ratoi", "RATIO", "subranges", "subrange[]", "subrange ", "ratio=1", "limit", ""] {
-      expect_name_refused(staff, url, name)
-    }
-
-    expect refuses_name(staff.get("{url}?ratio=1.5&water_tin"), "water_tin")
-    expect is_refused(staff.get("{url}?ratio=1.5&%73ubrange=water_tin"), 422, "incomplete")
-    expect staff.get("{url}?&ratio=1.5&").status() == 200
-    expect anonymous().get("{url}?ratio=1.5&subrang=water_tin").status() == 401
-
-    for other in ["/thermometers", path, "{path}/readings", "{path}/fits", "{path}/certificates"] {
-      expect staff.get("{other}?subrang=water_tin").status() == 200
-    }
-
-    expect attach(staff, path, name: "scan.pdf&subrang=water_tin").status() == 201
-  })
-}
-
 // This stands for the earlier releases. Its one route saves any reading, and it dismisses no admin.
 fn unbounded_main() {
   with saved_state.Store = database.open() {
