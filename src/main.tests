@@ -8,12 +8,30 @@ import ./its90
 import ./resistance { Ohms }
 import ./state { Reading }
 
-pub const admin_settings: [Str] = ["ADMIN_NAME=admin", "ADMIN_PASSWORD=admin password"]
+const admin_settings: [Str] = ["ADMIN_NAME=admin", "ADMIN_PASSWORD=admin password"]
 
 pub fn with_server(scene: fn()) { scenarios.run(main, settings: admin_settings, scene) }
 
-// This stands for the earlier releases. Its one route saves any reading, and it dismisses no admin.
-fn unbounded_main() {
+pub type Release = current | earlier
+
+// The same, for a scene that goes back to an earlier release. It begins on the current one.
+pub fn with_releases(scene: fn()) { scenarios.run(either_main, settings: admin_settings, scene) }
+
+pub fn start_release(release: Release) { start(["RELEASE={release.name}"]) }
+
+pub fn start_with_admin(name: Str, release: Release = :current) {
+  start(["ADMIN_NAME={name}", "ADMIN_PASSWORD={name} password", "RELEASE={release.name}"])
+}
+
+fn either_main() -> u8 {
+  if Env.get("RELEASE") != Release.earlier.name { return main() }
+  earlier_main() catch _ { return 1 }
+  0
+}
+
+// This stands for any earlier release, by leaving the data that one of them could. Its one route
+// saves a reading without checking its ratio or its divisor, and it dismisses no admin.
+fn earlier_main() {
   with saved_state.Store = database.open() {
     members.add_admin_from_env("ADMIN_NAME", "ADMIN_PASSWORD", database, role: Role.admin.level)
     http.serve(
@@ -22,7 +40,7 @@ fn unbounded_main() {
       http.Config { staff_role: Role.technician.level },
       sign_in,
       http.coded_errors,
-      router => router.write("POST /thermometers/:id/readings", record_unbounded),
+      router => router.write("POST /thermometers/:id/readings", record_unchecked),
       store: database.upkeep(),
     )
   }
@@ -35,7 +53,7 @@ data Unchecked is json.Json {
   water_ohms: Ohms?,
 }
 
-fn record_unbounded(caller: Staff<Text>, request: Request, id: Str, sent: Unchecked) -> Response {
+fn record_unchecked(caller: Staff<Text>, request: Request, id: Str, sent: Unchecked) -> Response {
   database.write(request, caller, (state, tx) => {
     reading = Reading {
       point: sent.point,
@@ -49,14 +67,4 @@ fn record_unbounded(caller: Staff<Text>, request: Request, id: Str, sent: Unchec
     state.readings.insert((id, state.revision(id) + 1), Private(id, reading))
     http.empty(201)
   })
-}
-
-pub fn either_main() -> u8 {
-  if Env.get("RELEASE") != "unbounded" { return main() }
-  unbounded_main() catch _ { return 1 }
-  0
-}
-
-pub fn start_with_admin(name: Str, release: Str = "current") {
-  start(["ADMIN_NAME={name}", "ADMIN_PASSWORD={name} password", "RELEASE={release}"])
 }

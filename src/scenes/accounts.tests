@@ -1,6 +1,6 @@
 // Passwords, roles, and replacing an admin.
 import server/scenarios { TestClient, anonymous, as_user, power_loss, start }
-import ../main { admin_settings, either_main, start_with_admin, with_server }
+import ../main { start_with_admin, with_releases, with_server }
 import ../roles { Role }
 import ./helpers { Person, appoint, details, enter, log_in, record, register, sign_up }
 
@@ -88,7 +88,7 @@ test "a start that adds nobody changes no role, and no password" with scenarios 
 
 // Leaves the earlier admins as they are, and goes back to this release.
 fn add_admin_by_earlier_release(name: Str) {
-  start_with_admin(name, release: "unbounded")
+  start_with_admin(name, release: :earlier)
   start_with_admin(name)
 }
 
@@ -104,7 +104,7 @@ test "after any starts, no admin from before the latest is staff, unless appoint
   steps: RoleSteps,
 ) with scenarios {
   set_time_limit(2m)
-  scenarios.run(either_main, settings: admin_settings, () => {
+  with_releases(() => {
     var model = Map<Name, Holder>(), latest = Name.admin
     model[:admin] = Holder { person: enter("/login", "admin"), role: :admin }
     for step in steps {
@@ -144,7 +144,7 @@ test "after any starts, no admin from before the latest is staff, unless appoint
 test "whatever fails, a new admin is added and both earlier ones dismissed, or none of that"
     with scenarios {
   set_time_limit(2m)
-  scenarios.run(either_main, settings: admin_settings, () => {
+  with_releases(() => {
     add_admin_by_earlier_release("rita")
     earlier = [log_in("admin"), log_in("rita")]
     expect earlier.all(client => role_of(client) is :admin)

@@ -1,21 +1,20 @@
 // Readings that an earlier release could save, and this one can't.
-import server/scenarios { kill, start }
-import ../main { admin_settings, either_main }
-import ../subranges
+import server/scenarios { kill }
+import ../main { start_release, with_releases }
 import ./helpers {
   converted, converted_ohms, get_table, is_refused, items_of, log_in, missing_from,
   ohms_thermometer, record, record_ohms, register, run, shown, sign_up, zinc_thermometer,
 }
 
 test "a mistyped ratio that an earlier release saved is listed, and never fitted" with scenarios {
-  scenarios.run(either_main, settings: admin_settings, () => {
+  with_releases(() => {
     staff = log_in("admin")
     path = zinc_thermometer(staff, sign_up("ann"))
     kill()
-    start(["RELEASE=unbounded"])
+    start_release(:earlier)
     expect record(staff, path, "gallium", "11.1812").status() == 201
     kill()
-    start(["RELEASE=current"])
+    start_release(:current)
 
     fits = staff.get("{path}/fits")
     expect fits.text_at("subranges.water_gallium.status") == "inconsistent"
@@ -39,17 +38,17 @@ test "a mistyped ratio that an earlier release saved is listed, and never fitted
 }
 
 test "readings that an earlier release saved have no ohms, and take any water_ohms" with scenarios {
-  scenarios.run(either_main, settings: admin_settings, () => {
+  with_releases(() => {
     staff = log_in("admin")
     path = register(staff, sign_up("ann"))
     kill()
-    start(["RELEASE=unbounded"])
+    start_release(:earlier)
     for (point, ratio) in [("water", "1"), ("tin", "1.8926"), ("zinc", "2.5686")] {
       expect record(staff, path, point, ratio).status() == 201
     }
 
     kill()
-    start(["RELEASE=current"])
+    start_release(:current)
 
     listed = staff.get("{path}/readings")
     for i in 0..3 { expect shown(listed, "items.{i}.").ends_with(" null null") }
@@ -72,14 +71,14 @@ test "readings that an earlier release saved have no ohms, and take any water_oh
 
 test "a point that an earlier release divided by an unchecked water_ohms is missing"
     with scenarios {
-  scenarios.run(either_main, settings: admin_settings, () => {
+  with_releases(() => {
     staff = log_in("admin")
     path = ohms_thermometer(staff, sign_up("ann"))
     expect record(staff, path, "water", "1").status() == 201
-    start(["RELEASE=unbounded"])
+    start_release(:earlier)
     expect record_ohms(staff, path, "tin", "47.41", `,"water_ohms":25.05,"ratio":1.8926`).status()
       == 201
-    start(["RELEASE=current"])
+    start_release(:current)
 
     expect missing_from(staff, path) == "tin"
     expect is_refused(staff.get("{path}/temperature?ratio=1.5"), 422, "no_subrange")

@@ -2,7 +2,6 @@
 import tasks
 import server/scenarios { TestClient, anonymous, power_loss, start }
 import ../main { with_server }
-import ../subranges
 import ./helpers {
   converted, converted_ohms, is_refused, log_in, number_at, ohms_thermometer, record, record_ohms,
   refuses_name, register, run, shown, sign_up,

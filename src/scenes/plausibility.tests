@@ -1,7 +1,6 @@
 // The bound on a reading's ratio.
 import server/scenarios { anonymous }
 import ../main { with_server }
-import ../subranges
 import ./helpers { converted, is_refused, log_in, record, register, sign_up, zinc_thermometer }
 
 test "a mistyped ratio is refused, and changes nothing" with scenarios {

@@ -1,7 +1,6 @@
 // Names in a query that its route doesn't read.
 import server/scenarios { TestClient, anonymous }
 import ../main { with_server }
-import ../subranges { Subrange }
 import ./helpers { attach, is_refused, log_in, refuses_name, sign_up, zinc_thermometer }
 
 test "a conversion with a misspelled subrange is refused" with scenarios {
