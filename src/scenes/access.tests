@@ -7,8 +7,8 @@ import server/two_worlds
 import ../main { with_server }
 import ../model
 import ./helpers {
-  attach, details, get_table, log_in, ohms_thermometer, record, record_ohms, register, run, sign_up,
-  table_query,
+  attach, details, get_table, log_in, ohms_thermometer, record, record_ohms, record_ratios,
+  register, run, sign_up, table_query,
 }
 
 // The next two tests find each route by themselves. If they can't make a request to one work,
@@ -16,7 +16,7 @@ import ./helpers {
 fn set_up_customer(name: Str) -> Customer {
   (staff, person) = (log_in("admin"), sign_up(name))
   path = register(staff, person, "{name}'s")
-  for point, ratio in model.all_ratios() { _ = record(staff, path, point.name, "{ratio}") }
+  record_ratios(staff, path, model.all_ratios())
   expect record_ohms(staff, path, "water", "25.5").status() == 201
   expect record_ohms(staff, path, "tin", "48.2613", `,"water_ohms":25.5`).status() == 201
   for value in ["ohms=28.05&water_ohms=25.5", "ratio=1.1"] {

@@ -2,7 +2,7 @@
 import server/scenarios { TestClient, anonymous, as_user, power_loss, start }
 import ../main { start_with_admin, with_releases, with_server }
 import ../roles { Role }
-import ./helpers { Person, appoint, details, enter, log_in, record, register, sign_up }
+import ./helpers { Person, appoint, details, enter, log_in, record, register, set_role, sign_up }
 
 test "a new password ends the old sessions" with scenarios {
   with_server(() => {
@@ -18,17 +18,16 @@ test "only an admin appoints and dismisses technicians" with scenarios {
   with_server(() => {
     (admin, ann, tess) = (log_in("admin"), sign_up("ann"), sign_up("tess"))
     path = register(admin, ann)
-    (technician, customer) = (`{"role":"technician"}`, `{"role":"customer"}`)
-    expect tess.client.put("/members/{tess.id}/role", technician).status() == 403
-    expect admin.put("/members/{tess.id}/role", `{"role":"admin"}`).status() == 400
-    expect admin.put("/members/nobody/role", technician).status() == 404
+    expect set_role(tess.client, tess.id, "technician").status() == 403
+    expect set_role(admin, tess.id, "admin").status() == 400
+    expect set_role(admin, "nobody", "technician").status() == 404
 
-    expect admin.put("/members/{tess.id}/role", technician).status() == 204
+    expect set_role(admin, tess.id, "technician").status() == 204
     expect tess.client.get(path).status() == 200
     expect tess.client.post("/thermometers", details("S-2", ann.id)).status() == 201
-    expect tess.client.put("/members/{ann.id}/role", technician).status() == 403
+    expect set_role(tess.client, ann.id, "technician").status() == 403
 
-    expect admin.put("/members/{tess.id}/role", customer).status() == 204
+    expect set_role(admin, tess.id, "customer").status() == 204
     expect tess.client.get(path).status() == 404
   })
 }
@@ -36,7 +35,7 @@ test "only an admin appoints and dismisses technicians" with scenarios {
 // Finds a member's role from what they may do, and changes nothing.
 fn role_of(client: TestClient) -> Role {
   may_record = client.delete("/thermometers/none/points/tin").status()
-  may_appoint = client.put("/members/nobody/role", `{"role":"customer"}`).status()
+  may_appoint = set_role(client, "nobody", "customer").status()
   match (may_record, may_appoint) {
     (403, 403) => :customer
     (404, 403) => :technician
@@ -54,12 +53,12 @@ test "an admin who is replaced becomes a customer, until they're appointed again
     start_with_admin("rita")
     for replaced in [admin.client, log_in("admin")] {
       expect record(replaced, path, "tin", "1.8926").status() == 403
-      expect replaced.put("/members/{tess.id}/role", `{"role":"customer"}`).status() == 403
+      expect set_role(replaced, tess.id, "customer").status() == 403
       expect replaced.get(path).status() == 404
     }
 
     expect role_of(tess.client) is :technician
-    expect log_in("rita").put("/members/{admin.id}/role", `{"role":"technician"}`).status() == 204
+    expect set_role(log_in("rita"), admin.id, "technician").status() == 204
     expect role_of(admin.client) is :technician
   })
 }
@@ -130,8 +129,8 @@ test "after any starts, no admin from before the latest is staff, unless appoint
           model[name] = Holder { person: sign_up(name.name), role: :customer }
         }
         :appoint(name) => if model.has(name) and model[name].role is not :admin {
-          url = "/members/{model[name].person.id}/role"
-          expect model[latest].person.client.put(url, `{"role":"technician"}`).status() == 204
+          admin = model[latest].person.client
+          expect set_role(admin, model[name].person.id, "technician").status() == 204
           model[name].role = :technician
         }
       }

@@ -1,9 +1,10 @@
 // Attaching, downloading and removing scanned certificates.
 import tasks
-import server/scenarios { TestClient, anonymous, power_loss, start }
+import server/scenarios { TestClient, power_loss, start }
 import ../main { with_server }
 import ./helpers {
-  Person, Which, appoint, attach, details, enter, is_refused, log_in, register, scan, sign_up,
+  Person, Which, appoint, attach, details, enter, is_refused, log_in, register, scan, set_role,
+  sign_up,
 }
 
 test "a certificate comes back as it was sent, to staff and its customer alone" with scenarios {
@@ -63,11 +64,10 @@ test "a certificate's name and media type may each have 255 bytes, and no more" 
 test "an upload may take 30 minutes, and no more" with scenarios {
   (minutes, is_kept) = each((29, true), (31, false))
   with_server(() => {
-    staff = log_in("admin")
-    path = register(staff, sign_up("ann"))
-    token = anonymous().post("/login", "name=admin&password=admin+password", :form).text_at("token")
+    admin = enter("/login", "admin")
+    path = register(admin.client, sign_up("ann"))
     head = "POST {path}/certificates?name=scan.pdf HTTP/1.1\r\nhost: 127.0.0.1\r\n"
-      + "authorization: Bearer {token}\r\ncontent-length: {2 * minutes}\r\n\r\n"
+      + "authorization: Bearer {admin.token}\r\ncontent-length: {2 * minutes}\r\n\r\n"
     var reply = scenarios.write_bytes("upload", head, 30s)
     for _ in 0..2 * minutes {
       if not reply.bytes().is_empty() { break }
@@ -75,7 +75,8 @@ test "an upload may take 30 minutes, and no more" with scenarios {
     }
 
     expect reply.body.starts_with(if is_kept { "HTTP/1.1 201" } else { "HTTP/1.1 504" })
-    expect staff.get("{path}/certificates").int_at("items.size") == if is_kept { 1 } else { 0 }
+    expect admin.client.get("{path}/certificates").int_at("items.size")
+      == if is_kept { 1 } else { 0 }
   })
 }
 
@@ -136,8 +137,8 @@ type Change = rename | give_away | keep_for_lab | remove | remove_another | dism
 test "whatever changes, a download goes on only if its reader could start it again" with scenarios {
   (change, is_technician) = (each(Change.all), each(false, true))
   with_server(() => {
-    (admin, ann, bo, tess) = (log_in("admin"), sign_up("ann"), sign_up("bo"), sign_up("tess"))
-    _ = admin.put("/members/{tess.id}/role", `{"role":"technician"}`)
+    (admin, ann, bo) = (log_in("admin"), sign_up("ann"), sign_up("bo"))
+    tess = appoint(admin, "tess")
     path = register(admin, ann)
     (file, another) = (attach_long_scan(admin, path), attach(admin, path).text_at("id"))
     reader = if is_technician { tess } else { ann }
@@ -148,7 +149,7 @@ test "whatever changes, a download goes on only if its reader could start it aga
         :keep_for_lab => admin.put(path, `{"serial":"S-1","customer":null}`)
         :remove => admin.delete(file)
         :remove_another => admin.delete("{path}/certificates/{another}")
-        :dismiss => admin.put("/members/{tess.id}/role", `{"role":"customer"}`)
+        :dismiss => set_role(admin, tess.id, "customer")
         :log_out => reader.client.post("/logout", "")
       }
 

@@ -4,7 +4,7 @@ import ../its90 { Kelvin }
 import ../main { with_server }
 import ../model { Model }
 import ./helpers {
-  is_refused, log_in, model_thermometer, out_of_order, record, sign_up, zinc_thermometer,
+  is_refused, log_in, model_thermometer, record, record_out_of_order, sign_up, zinc_thermometer,
 }
 
 test "a ratio is converted by the latest readings" with scenarios {
@@ -56,7 +56,7 @@ test "a refused conversion says why" with scenarios {
     expect is_refused(incomplete, 422, "incomplete")
     expect incomplete.text_at("message") == "that subrange has no reading at aluminum or silver"
 
-    for (point, ratio) in out_of_order { expect record(staff, path, point, ratio).status() == 201 }
+    record_out_of_order(staff, path)
     expect is_refused(staff.get("{url}?ratio=0.5&subrange=neon_water"), 422, "inconsistent")
 
     for query in [

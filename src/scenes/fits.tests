@@ -7,8 +7,8 @@ import ../main { with_server }
 import ../model { Model }
 import ../subranges { Subrange }
 import ./helpers {
-  Varied, Which, is_refused, log_in, model_thermometer, names_at, number_at, out_of_order, record,
-  register, sign_up, subrange_table,
+  Varied, Which, is_refused, log_in, model_thermometer, names_at, number_at, record,
+  record_out_of_order, register, sign_up, subrange_table,
 }
 
 test "a new thermometer lacks every point of every subrange" with scenarios {
@@ -43,7 +43,7 @@ test "a subrange is fitted once all of its points are measured" with scenarios {
       == `{"status":"incomplete","lowest_kelvin":273.16000,"highest_kelvin":302.91460,"missing":["water"]}`
 
     _ = record(staff, path, "water", "1")
-    for (point, ratio) in out_of_order { expect record(staff, path, point, ratio).status() == 201 }
+    record_out_of_order(staff, path)
     after = ann.client.get("{path}/fits")
     expect after.text_at("subranges.water_gallium.status") == "fitted"
       and has_gallium_fit(after, 1.11812)

@@ -2,6 +2,7 @@
 // src/main.tests starts their server.
 import json
 import server/scenarios { Reply, TestClient, anonymous, as_user }
+import ../its90 { Point, Ratio }
 import ../model { Model }
 
 // People
@@ -21,9 +22,14 @@ pub fn sign_up(name: Str) -> Person { enter("/join", name) }
 
 pub fn log_in(name: Str) -> TestClient { enter("/login", name).client }
 
+pub fn set_role(client: TestClient, id: Str, role: Str) -> Reply {
+  client.put("/members/{id}/role", json.object().put("role", role).finish())
+}
+
+// Signs up a new member, and makes them a technician.
 pub fn appoint(admin: TestClient, name: Str) -> Person {
   person = sign_up(name)
-  expect admin.put("/members/{person.id}/role", `{"role":"technician"}`).status() == 204
+  expect set_role(admin, person.id, "technician").status() == 204
   person
 }
 
@@ -46,6 +52,25 @@ pub fn record(staff: TestClient, path: Str, point: Str, ratio: Str) -> Reply {
 // `more` is any other members of the body, each after a comma.
 pub fn record_ohms(staff: TestClient, path: Str, point: Str, ohms: Str, more: Str = "") -> Reply {
   staff.post("{path}/readings", "\{\"point\":\"{point}\",\"ohms\":{ohms}{more}}")
+}
+
+pub fn record_ratios(staff: TestClient, path: Str, ratios: Map<Point, Ratio>) {
+  for point, ratio in ratios {
+    expect record(staff, path, point.name, "{ratio}").status() == 201
+  }
+}
+
+// Each of these is plausible, but hydrogen's is above neon's, so `neon_water` is inconsistent.
+pub fn record_out_of_order(staff: TestClient, path: Str) {
+  for (point, ratio) in [
+    ("hydrogen", "0.014"),
+    ("neon", "0.00866"),
+    ("oxygen", "0.09191"),
+    ("argon", "0.21602"),
+    ("mercury", "0.84417"),
+  ] {
+    expect record(staff, path, point, ratio).status() == 201
+  }
 }
 
 // Registers a thermometer with a fit from water to zinc, and returns its path.
@@ -71,10 +96,7 @@ pub fn ohms_thermometer(staff: TestClient, customer: Person) -> Text {
 // Registers a made-up thermometer, measured at its subrange's points, and returns its path.
 pub fn model_thermometer(staff: TestClient, thermometer: Model) -> Text {
   path = register(staff, sign_up("ann"))
-  for point, ratio in thermometer.ratios() {
-    expect record(staff, path, point.name, "{ratio}").status() == 201
-  }
-
+  record_ratios(staff, path, thermometer.ratios())
   path
 }
 
@@ -170,15 +192,6 @@ pub fn missing_from(client: TestClient, path: Str, subrange: Str = "water_zinc")
 }
 
 // Samples
-
-// Each of these is plausible, but hydrogen's is above neon's, so `neon_water` is inconsistent.
-pub const out_of_order: List<(Text, Text)> = [
-  ("hydrogen", "0.014"),
-  ("neon", "0.00866"),
-  ("oxygen", "0.09191"),
-  ("argon", "0.21602"),
-  ("mercury", "0.84417"),
-]
 
 // This is README.md's table. The claims take the code's word for a subrange's ends and points.
 pub const subrange_table: List<(Text, Text, Text, Text)> = [

@@ -6,7 +6,7 @@ import ../main { with_server }
 import ../model
 import ../subranges { Subrange }
 import ./helpers {
-  is_refused, items_of, log_in, names_at, number_at, ohms_thermometer, record, record_ohms,
+  is_refused, items_of, log_in, names_at, number_at, ohms_thermometer, record_ohms, record_ratios,
   refuses_name, register, run, sign_up,
 }
 
@@ -144,7 +144,7 @@ test "each value of a run gets what it gets alone" (
   with_server(() => {
     staff = log_in("admin")
     path = register(staff, sign_up("ann"))
-    for point, ratio in model.all_ratios() { _ = record(staff, path, point.name, "{ratio}") }
+    record_ratios(staff, path, model.all_ratios())
     _ = staff.delete("{path}/points/{withdrawn.name}")
     _ = record_ohms(staff, path, "water", "25.5")
 

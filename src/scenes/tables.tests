@@ -7,8 +7,8 @@ import ../model { Model }
 import ../subranges { Subrange }
 import ./helpers {
   at_100_celsius, column, get_table, is_refused, items_of, log_in, model_thermometer, number_at,
-  ohms_thermometer, out_of_order, record, record_ohms, refuses_name, register, run, sign_up,
-  table_query,
+  ohms_thermometer, record, record_ohms, record_out_of_order, record_ratios, refuses_name, register,
+  run, sign_up, table_query,
 }
 
 test "a table gives the ratio and the ohms at each step that doesn't pass its end" with scenarios {
@@ -105,7 +105,7 @@ test "a table by a subrange that isn't fitted is refused as a conversion is" wit
   with_server(() => {
     (staff, ann, bo) = (log_in("admin"), sign_up("ann"), sign_up("bo"))
     path = ohms_thermometer(staff, ann)
-    for (point, ratio) in out_of_order { expect record(staff, path, point, ratio).status() == 201 }
+    record_out_of_order(staff, path)
 
     // The rows are outside `neon_water` too.
     for (subrange, code) in [("water_tin", "incomplete"), ("neon_water", "inconsistent")] {
@@ -154,7 +154,7 @@ test "a table is refused if its ohms would be too large or too small for a numbe
   with_server(() => {
     staff = log_in("admin")
     path = register(staff, sign_up("ann"))
-    for point, ratio in model.all_ratios() { _ = record(staff, path, point.name, "{ratio}") }
+    record_ratios(staff, path, model.all_ratios())
     expect record_ohms(staff, path, "water", water_ohms).status() == 201
     subrange = if celsius == "400" { "water_zinc" } else { "argon_water" }
     expect is_refused(get_table(staff, path, celsius, celsius, "1", subrange), 422, "implausible")

@@ -4,7 +4,7 @@ import tasks
 import server/scenarios { anonymous }
 import ../main { with_server }
 import ./helpers {
-  Which, attach, details, is_refused, log_in, record, register, sign_up, table_query,
+  Which, attach, details, is_refused, log_in, record, register, set_role, sign_up, table_query,
   zinc_thermometer,
 }
 
@@ -149,8 +149,8 @@ test "after any writes, a thermometer's customer is the last that was given for 
           staff.delete("{path}/certificates/{attach(staff, path).text_at("id")}")
         }
         :appoint_and_dismiss_ann => {
-          _ = staff.put("/members/{ann.id}/role", `{"role":"technician"}`)
-          staff.put("/members/{ann.id}/role", `{"role":"customer"}`)
+          _ = set_role(staff, ann.id, "technician")
+          set_role(staff, ann.id, "customer")
         }
       }
 

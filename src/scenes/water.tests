@@ -6,7 +6,8 @@ import ../main { with_server }
 import ../model
 import ./helpers {
   at_100_celsius, converted, converted_ohms, get_table, is_refused, items_of, log_in, missing_from,
-  ohms_thermometer, record, record_ohms, register, run, sign_up, subrange_table, zinc_thermometer,
+  ohms_thermometer, record, record_ohms, record_ratios, register, run, sign_up, subrange_table,
+  zinc_thermometer,
 }
 
 test "a new water resistance has to be near the last, and changes no other reading" with scenarios {
@@ -172,7 +173,7 @@ test "each point stops counting while its own divisor is far from the last known
     staff = log_in("admin")
     path = register(staff, sign_up("ann"))
     ratios = model.all_ratios()
-    for other, ratio in ratios { _ = record(staff, path, other.name, "{ratio}") }
+    record_ratios(staff, path, ratios)
     ohms = "{ratios[point] * 25.55}"
     expect record_ohms(staff, path, point.name, ohms, `,"water_ohms":25.55`).status() == 201
 
