@@ -38,11 +38,10 @@ test "a conversion refuses any name that it doesn't read, and says which" (name:
   })
 }
 
-test "a name is known only if it's spelled exactly, and only a conversion minds" with scenarios {
+test "a conversion knows a name only if it's spelled exactly" with scenarios {
   with_server(() => {
     staff = log_in("admin")
-    path = zinc_thermometer(staff, sign_up("ann"))
-    url = "{path}/temperature"
+    url = "{zinc_thermometer(staff, sign_up("ann"))}/temperature"
     for name in ["ratoi", "RATIO", "subranges", "subrange[]", "subrange ", "ratio=1", "limit", ""] {
       expect_name_refused(staff, url, name)
     }
@@ -51,7 +50,13 @@ test "a name is known only if it's spelled exactly, and only a conversion minds"
     expect is_refused(staff.get("{url}?ratio=1.5&%73ubrange=water_tin"), 422, "incomplete")
     expect staff.get("{url}?&ratio=1.5&").status() == 200
     expect anonymous().get("{url}?ratio=1.5&subrang=water_tin").status() == 401
+  })
+}
 
+test "a route that isn't a conversion, a run or a table ignores an unknown name" with scenarios {
+  with_server(() => {
+    staff = log_in("admin")
+    path = zinc_thermometer(staff, sign_up("ann"))
     for other in ["/thermometers", path, "{path}/readings", "{path}/fits", "{path}/certificates"] {
       expect staff.get("{other}?subrang=water_tin").status() == 200
     }
