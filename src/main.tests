@@ -2,7 +2,7 @@
 import json
 import server/http { Request, Response, Staff }
 import server/private_rows { Private }
-import server/scenarios { start }
+import server/scenarios { anonymous, start }
 import server/verbs { Verbs }
 import ./its90
 import ./resistance { Ohms }
@@ -11,6 +11,13 @@ import ./state { Reading }
 const admin_settings: [Str] = ["ADMIN_NAME=admin", "ADMIN_PASSWORD=admin password"]
 
 pub fn with_server(scene: fn()) { scenarios.run(main, settings: admin_settings, scene) }
+
+test "anyone may ask whether the server is ready" with scenarios {
+  with_server(() => {
+    reply = anonymous().get("/healthz")
+    expect reply.status() == 200 and reply.body == "ok"
+  })
+}
 
 pub type Release = current | earlier
 

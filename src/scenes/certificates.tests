@@ -3,8 +3,8 @@ import tasks
 import server/scenarios { TestClient, power_loss, start }
 import ../main { with_server }
 import ./helpers {
-  Person, Which, appoint, attach, details, enter, is_refused, log_in, register, scan, set_role,
-  sign_up,
+  Person, Which, appoint, attach, details, enter, is_refused, log_in, ohms_thermometer, register,
+  scan, set_role, sign_up,
 }
 
 test "a certificate comes back as it was sent, to staff and its customer alone" with scenarios {
@@ -27,6 +27,27 @@ test "a certificate comes back as it was sent, to staff and its customer alone" 
     for theirs in [path, bos] {
       expect bo.client.get("{theirs}/certificates/{id}").status() == 404
     }
+  })
+}
+
+test "certificates with no media type are plain bytes, and are listed a page at a time"
+    with scenarios {
+  with_server(() => {
+    staff = log_in("admin")
+    url = "{ohms_thermometer(staff, sign_up("ann"))}/certificates"
+    for name in ["a", "b", "c"] {
+      attached = staff.call_with_bytes("POST", "{url}?name={name}", "hello")
+      expect attached.text_at("media_type") == "application/octet-stream"
+      file = staff.get("{url}/{attached.text_at("id")}")
+      expect file.body == "hello" and file.header("content-type") == "application/octet-stream"
+    }
+
+    first = staff.get("{url}?limit=2")
+    expect first.int_at("items.size") == 2
+    expect first.text_at("items.0.name") == "a" and first.text_at("items.1.name") == "b"
+    rest = staff.get("{url}?limit=2&from={first.text_at("next")}")
+    expect rest.int_at("items.size") == 1 and rest.text_at("items.0.name") == "c"
+    expect rest.json_at("next") == "null"
   })
 }
 

@@ -150,6 +150,22 @@ test "a conversion has ohms or a ratio, and any other refusal comes before a 422
   })
 }
 
+test "a conversion that isn't one measurement says which field is wrong" with scenarios {
+  with_server(() => {
+    staff = log_in("admin")
+    path = ohms_thermometer(staff, sign_up("ann"))
+    for (query, field, message) in [
+      ("ohms=38.25&ratio=1.5", "ohms", "ohms: can't be sent with a ratio"),
+      ("", "ratio", "ratio: is needed, unless ohms are sent"),
+      ("ratio=1.5&water_ohms=25.5", "water_ohms", "water_ohms: can only be sent with ohms"),
+    ] {
+      reply = staff.get("{path}/temperature?{query}")
+      expect is_refused(reply, 400, "bad_request")
+      expect reply.text_at("field") == field and reply.text_at("message") == message
+    }
+  })
+}
+
 // Returns the replies to a conversion and a run.
 fn ask_in_ohms(client: TestClient, path: Str) -> List<Text> {
   [client.get("{path}/temperature?ohms=38.25").body, run(client, path, `{"ohms":[30,60]}`).body]

@@ -2,7 +2,10 @@
 import tasks
 import server/scenarios { Reply, TestClient }
 import ../main { with_server }
-import ./helpers { enter, is_refused, log_in, record, register, sign_up, zinc_thermometer }
+import ./helpers {
+  enter, is_refused, log_in, ohms_thermometer, record, record_ohms, register, sign_up,
+  zinc_thermometer,
+}
 
 test "readings are listed in the order they were recorded, with who recorded them" with scenarios {
   with_server(() => {
@@ -16,6 +19,29 @@ test "readings are listed in the order they were recorded, with who recorded the
     expect listed.int_at("items.size") == 2 and listed.json_at("items.0.ratio") == "1.89261"
     expect listed.json_at("items.1.ratio") == "1.8926234567891"
     expect listed.text_at("items.1.recorded_by") == admin.id
+  })
+}
+
+test "a page has 50 readings unless it asks for 1 to 200, and an odd cursor gets the first"
+    with scenarios {
+  with_server(() => {
+    staff = log_in("admin")
+    path = ohms_thermometer(staff, sign_up("ann"))
+    for _ in 0..48 {
+      expect record_ohms(staff, path, "tin", "48.2613").status() == 201
+    }
+
+    first = staff.get("{path}/readings")
+    expect first.int_at("items.size") == 50
+    for i in 0..50 { expect first.int_at("items.{i}.revision") == i + 1 }
+    rest = staff.get("{path}/readings?from={first.text_at("next")}")
+    expect rest.int_at("items.size") == 1 and rest.int_at("items.0.revision") == 51
+
+    for limit in [0, 201] {
+      expect staff.get("{path}/readings?limit={limit}").status() == 400
+    }
+
+    expect staff.get("{path}/readings?from=nonsense").body == first.body
   })
 }
 
@@ -52,6 +78,19 @@ test "a withdrawn point counts as unmeasured until its next reading" with scenar
 
     _ = record(staff, path, "tin", "1.8927")
     expect ann.client.get(conversion).int_at("revision") == 5
+  })
+}
+
+test "withdrawing a point that was never measured only makes a new revision" with scenarios {
+  with_server(() => {
+    staff = log_in("admin")
+    path = ohms_thermometer(staff, sign_up("ann"))
+    withdrawn = staff.delete("{path}/points/silver")
+    expect withdrawn.status() == 200 and withdrawn.int_at("revision") == 4
+    expect withdrawn.json_at("ratio") == "null"
+
+    found = staff.get("{path}/temperature?ohms=38.25")
+    expect found.json_at("celsius") == "127.87002" and found.int_at("revision") == 4
   })
 }
 

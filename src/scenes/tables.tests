@@ -208,6 +208,17 @@ test "a table needs its four values and no other name, before any 422" with scen
   })
 }
 
+test "a table's number may be written with five decimals, and not with a sixth zero"
+    with scenarios {
+  with_server(() => {
+    staff = log_in("admin")
+    path = ohms_thermometer(staff, sign_up("ann"))
+    expect column(get_table(staff, path, "100.00000", "100", "1"), "ohms", 5) == "35.51335"
+    refused = get_table(staff, path, "100.000000", "100", "1")
+    expect is_refused(refused, 400, "bad_request") and refused.text_at("field") == "from_celsius"
+  })
+}
+
 // A table's start and step are in thousandths of its subrange, so some rows fall outside.
 type Start = Int where -100 <= it <= 1_000
 

@@ -1,7 +1,9 @@
 // Names in a query that its route doesn't read.
 import server/scenarios { TestClient, anonymous }
 import ../main { with_server }
-import ./helpers { attach, is_refused, log_in, refuses_name, sign_up, zinc_thermometer }
+import ./helpers {
+  attach, is_refused, log_in, refuses_name, sign_up, table_query, zinc_thermometer,
+}
 
 test "a conversion with a misspelled subrange is refused" with scenarios {
   with_server(() => {
@@ -50,6 +52,20 @@ test "a conversion knows a name only if it's spelled exactly" with scenarios {
     expect is_refused(staff.get("{url}?ratio=1.5&%73ubrange=water_tin"), 422, "incomplete")
     expect staff.get("{url}?&ratio=1.5&").status() == 200
     expect anonymous().get("{url}?ratio=1.5&subrang=water_tin").status() == 401
+  })
+}
+
+test "a conversion, a run or a table reports an unknown name ahead of a 404" with scenarios {
+  with_server(() => {
+    (staff, path) = (log_in("admin"), "/thermometers/none")
+    expect staff.get("{path}/temperature?ratio=1.5").status() == 404
+    for reply in [
+      staff.get("{path}/temperature?ratio=1.5&foo=1"),
+      staff.post("{path}/temperatures?foo=1", `{"ratios":[1.5]}`),
+      staff.get("{path}/table?{table_query("100", "400", "100")}&foo=1"),
+    ] {
+      expect refuses_name(reply, "foo")
+    }
   })
 }
 

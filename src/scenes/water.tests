@@ -166,6 +166,24 @@ test "points count until the water resistance has drifted more than 0.1% from th
   })
 }
 
+test "a point that has stopped counting counts again once the water resistance comes back"
+    with scenarios {
+  with_server(() => {
+    staff = log_in("admin")
+    path = ohms_thermometer(staff, sign_up("ann"))
+    expect record_ohms(staff, path, "gallium", "28.5346", `,"water_ohms":25.52`).status() == 201
+    expect converted(staff, path, "1.1") == "4 water_gallium 298.33105"
+
+    expect record_ohms(staff, path, "water", "25.48").status() == 201
+    expect converted(staff, path, "1.1") == "5 water_zinc 298.33466"
+    by_gallium = staff.get("{path}/temperature?ratio=1.1&subrange=water_gallium")
+    expect is_refused(by_gallium, 422, "incomplete")
+
+    expect record_ohms(staff, path, "water", "25.5").status() == 201
+    expect converted(staff, path, "1.1") == "6 water_gallium 298.33105"
+  })
+}
+
 test "each point stops counting while its own divisor is far from the last known water"
     with scenarios {
   point = each(its90.Point.all.filter(point => point is not :water))
