@@ -69,8 +69,7 @@ spec fn is_latest(state: State, opened: Opened, point: Point, found: Reading?) -
 // water resistance.
 spec fn counted_ratio(state: State, opened: Opened, point: Point) -> Ratio? {
   reading = try latest_reading(state, opened, point)
-  counts = resistance.still_counts(reading.water_ohms, last_known_water(state, opened))
-  if counts { reading.ratio } else { none }
+  if water_of(state, opened).counts_point(reading.water_ohms) { reading.ratio } else { none }
 }
 
 fn snapshot_of(state: State, opened: Opened) -> Snapshot {
@@ -94,8 +93,7 @@ fn snapshot_of(state: State, opened: Opened) -> Snapshot {
     }
 
     reading = latest_reading(state, opened, point) else continue
-    if reading.ratio is some(ratio)
-        and resistance.still_counts(reading.water_ohms, water.last_known()) {
+    if reading.ratio is some(ratio) and water.counts_point(reading.water_ohms) {
       ratios[point] = ratio
     }
   }
@@ -104,8 +102,8 @@ fn snapshot_of(state: State, opened: Opened) -> Snapshot {
 }
 
 pub fn water_of(state: State, opened: Opened) -> Water {
-  claim identical(result.ohms(), latest_reading(state, opened, :water)?.ohms)
-  claim identical(result.last_known(), last_known_water(state, opened))
+  claim identical(result.present_ohms(), latest_reading(state, opened, :water)?.ohms)
+  claim identical(result.last_known_ohms(), last_known_water(state, opened))
 
   known = last_known_water(state, opened)
   if latest_reading(state, opened, :water)?.ohms is some(ohms) { return :present(ohms) }

@@ -4,7 +4,8 @@ import ./its90 { Kelvin, Point, Ratio }
 import ./linear { Equation }
 import ./subranges { Measured, required_points, Subrange, Term }
 
-// A thermometer's current ratio at each point where it has been measured.
+// A thermometer's ratio at each point that counts. A point is left out if it was never measured, if
+// it has been withdrawn, or while its divisor is too far from the last known water resistance.
 pub type Ratios = Map<Point, Ratio>
 
 // How far a fit may be from one of its points. It's half of a `Kelvin`'s last place, so a point is
@@ -101,8 +102,8 @@ fn Fit.search(self, ideal: F64) -> Ratio {
 
 pub type Outcome =
   | fitted(Fit)
-  | incomplete(List<Point>)  // These required points haven't been measured.
-  | inconsistent             // They all have, but no thermometer could have those ratios.
+  | incomplete(List<Point>)  // These required points are left out of its `Ratios`.
+  | inconsistent             // None is left out, but no thermometer could have those ratios.
 
 pub Outcome is Json
 
@@ -134,7 +135,7 @@ pub proof fn other_points_are_ignored(subrange: Subrange, these: Ratios, those: 
   prove identical(own_ratios(subrange, these), own_ratios(subrange, those))
 }
 
-// The ratio at each of the subrange's points, or none where it hasn't been measured.
+// The ratio at each of the subrange's points, or none where it's left out.
 fn own_ratios(subrange: Subrange, ratios: Ratios) -> List<Ratio?> {
   required_points(subrange).map(point => ratios.get(point))
 }

@@ -69,7 +69,7 @@ fn convert(caller: SignedIn<Text>, request: Request, id: Str, run: Run) -> RunRe
     water = now.calibration.snapshot.water
     if run.ohms is none {
       succeeds and result.water_ohms is none
-    } else if (run.water_ohms else water.ohms()) is some(by) and resistance.is_allowed(by, water) {
+    } else if (run.water_ohms else water.present_ohms()) is some(by) and water.accepts_fresh(by) {
       succeeds and result.water_ohms == by
     } else {
       fails
@@ -80,7 +80,7 @@ fn convert(caller: SignedIn<Text>, request: Request, id: Str, run: Run) -> RunRe
   water_ohms: Ohms? = if run.ohms is none {
     none
   } else {
-    resistance.checked_divisor(run.water_ohms, calibration.snapshot.water)
+    calibration.snapshot.water.divisor(run.water_ohms)
   }
 
   values = run.ohms else run.ratios else panic("a run has ohms or ratios")
