@@ -6,10 +6,10 @@ import server/private_rows { Private }
 import server/saved_state { Tx }
 import server/verbs { Verbs }
 import ./access
-import ./current
 import ./its90 { Point, Ratio }
 import ./paging { Page, Wanted }
 import ./resistance { Derived, Ohms }
+import ./snapshots
 import ./state { database, Reading, State }
 
 pub fn add_routes(edit router: http.Router<Text>) {
@@ -54,14 +54,14 @@ fn record(caller: Staff<Text>, request: Request, id: Str, new: NewReading) -> Re
   claim before append(state, _, _, _, saved) {
     access.open(state, http.caller_of_staff(caller), id) returns opened
       and resistance.measurement(new.ratio, new.ohms, new.water_ohms) returns sent
-      and sent.derive_at(new.point, current.water_of(state, opened)) returns derived
+      and sent.derive_at(new.point, snapshots.water_of(state, opened)) returns derived
       and identical(saved, some(derived))
   }
 
   measurement = resistance.measurement(new.ratio, new.ohms, new.water_ohms)
   database.write(request, caller, (state, tx) => {
     // This is read in the change, so that no other water reading can come between.
-    water = current.water_of(state, access.open(state, http.caller_of_staff(caller), id))
+    water = snapshots.water_of(state, access.open(state, http.caller_of_staff(caller), id))
     derived = measurement.derive_at(new.point, water)
     Created(append(edit state, tx, id, new.point, derived)).respond()
   })
