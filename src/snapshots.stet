@@ -4,36 +4,8 @@ import ./access { Opened }
 import ./calibration { Snapshot }
 import ./fitting { Ratios }
 import ./its90 { Point, Ratio }
-import ./resistance { Ohms, Water }
+import ./resistance { Water }
 import ./state { Reading, State }
-
-// The thermometer's reading with this revision, if it has one and it was taken at this point.
-spec fn reading_at(state: State, opened: Opened, point: Point, revision: Int) -> Reading? {
-  reading = try opened.inside(try state.readings.row((opened.id, revision)))
-  if reading.point == point { reading } else { none }
-}
-
-// Whether `found` is the thermometer's latest reading at this point, or none if it has no reading
-// there. This looks at the rows, and not at the index.
-spec fn is_latest(state: State, opened: Opened, point: Point, found: Reading?) -> Bool {
-  never_measured = every revision: Int { reading_at(state, opened, point, revision) is none }
-  if never_measured { return found is none }
-
-  any revision: Int {
-    reading_at(state, opened, point, revision) is some(reading)
-      and identical(found, some(reading))
-      and every later: Int {
-        later <= revision or reading_at(state, opened, point, later) is none
-      }
-  }
-}
-
-// The ratio of the latest reading at this point, unless its divisor is too far from the last known
-// water resistance.
-spec fn counted_ratio(state: State, opened: Opened, point: Point) -> Ratio? {
-  reading = try latest_reading(state, opened, point)
-  if water_of(state, opened).counts_point(reading.water_ohms) { reading.ratio } else { none }
-}
 
 pub fn snapshot_of(state: State, opened: Opened) -> Snapshot {
   claim every point: Point {
@@ -55,7 +27,7 @@ pub fn snapshot_of(state: State, opened: Opened) -> Snapshot {
       }
     }
 
-    reading = latest_reading(state, opened, point) else continue
+    reading = latest(state, opened, :at(point)) else continue
     if reading.ratio is some(ratio) and water.counts_point(reading.water_ohms) {
       ratios[point] = ratio
     }
@@ -64,72 +36,78 @@ pub fn snapshot_of(state: State, opened: Opened) -> Snapshot {
   Snapshot { thermometer: opened.id, revision: state.revision(opened.id), ratios, water }
 }
 
-pub fn water_of(state: State, opened: Opened) -> Water {
-  claim identical(result.present_ohms(), latest_reading(state, opened, :water)?.ohms)
-  claim identical(result.last_known_ohms(), last_known_water(state, opened))
+// The ratio of the latest reading at this point, unless its divisor is too far from the last known
+// water resistance.
+spec fn counted_ratio(state: State, opened: Opened, point: Point) -> Ratio? {
+  reading = try latest(state, opened, :at(point))
+  if water_of(state, opened).counts_point(reading.water_ohms) { reading.ratio } else { none }
+}
 
-  known = last_known_water(state, opened)
-  if latest_reading(state, opened, :water)?.ohms is some(ohms) { return :present(ohms) }
+pub fn water_of(state: State, opened: Opened) -> Water {
+  claim identical(result.present_ohms(), latest(state, opened, :at(:water))?.ohms)
+
+  // A withdrawal has no ohms, so it leaves none known.
+  claim identical(result.last_known_ohms(), latest(state, opened, :resets_water)?.ohms)
+
+  known = latest(state, opened, :resets_water)?.ohms
+  if latest(state, opened, :at(:water))?.ohms is some(ohms) { return :present(ohms) }
   :earlier(known else return :unknown)
 }
 
-// Whether the reading with this revision is a water reading in ohms, or withdraws the water point.
-spec fn is_ohms_or_withdrawal(state: State, opened: Opened, revision: Int) -> Bool {
-  reading_at(state, opened, :water, revision) is some(reading)
-    and (reading.ohms is not none or reading.ratio is none)
-}
+// The kinds of reading that the store has an index for.
+type Kind =
+  | at(Point)
+  | resets_water  // A water reading in ohms, or a withdrawal of the water point.
 
-// Whether `found` is the latest water reading in ohms, or none if there's none or water has been
-// withdrawn since. This looks at the rows, and not at the index.
-spec fn is_last_known(state: State, opened: Opened, found: Ohms?) -> Bool {
-  never_known = every revision: Int { not is_ohms_or_withdrawal(state, opened, revision) }
-  if never_known { return found is none }
+fn latest(state: State, opened: Opened, kind: Kind) -> Reading? {
+  claim is_latest(state, opened, kind, result)
 
-  any revision: Int {
-    is_ohms_or_withdrawal(state, opened, revision)
-      and identical(found, reading_at(state, opened, :water, revision)?.ohms)
-      and every later: Int {
-        later <= revision or not is_ohms_or_withdrawal(state, opened, later)
-      }
+  history = match kind {
+    :at(point) => state.readings.all_with_key(it => it.point, (opened.id, point.name))
+    :resets_water => state.readings.all_with_key(it => it.resets_water, opened.id)
   }
-}
 
-fn last_known_water(state: State, opened: Opened) -> Ohms? {
-  claim is_last_known(state, opened, result)
-
-  history = state.readings.all_with_key(it => it.resets_water, opened.id)
   spec rows = history.plan.rows
   prove every revision: Int {
-    not is_ohms_or_withdrawal(state, opened, revision) or rows.has((opened.id, revision))
+    reading_of(state, opened, kind, revision) is none or rows.has((opened.id, revision))
   }
 
-  [(key, latest)] = history.reversed().limit(1).to_list() else return none
-  reading = opened.read(latest)
+  [(key, stored)] = history.reversed().limit(1).to_list() else return none
+  reading = opened.read(stored)
   prove key.0 == opened.id
-  prove is_ohms_or_withdrawal(state, opened, key.1)
-  prove every revision: Int {
-    if rows.has((opened.id, revision)) { revision <= key.1 }
-  }
-
-  reading.ohms
-}
-
-fn latest_reading(state: State, opened: Opened, point: Point) -> Reading? {
-  claim is_latest(state, opened, point, result)
-
-  history = state.readings.all_with_key(it => it.point, (opened.id, point.name))
-  spec rows = history.plan.rows
-  prove every revision: Int {
-    reading_at(state, opened, point, revision) is none or rows.has((opened.id, revision))
-  }
-
-  [(key, latest)] = history.reversed().limit(1).to_list() else return none
-  reading = opened.read(latest)
-  prove key.0 == opened.id
-  prove reading.point == point
+  prove is_of_kind(reading, kind)
   prove every revision: Int {
     if rows.has((opened.id, revision)) { revision <= key.1 }
   }
 
   reading
+}
+
+// Whether `found` is the thermometer's latest reading of this kind, or none if it has no such
+// reading. This looks at the rows, and not at the indexes.
+spec fn is_latest(state: State, opened: Opened, kind: Kind, found: Reading?) -> Bool {
+  has_none = every revision: Int { reading_of(state, opened, kind, revision) is none }
+  if has_none { return found is none }
+
+  any revision: Int {
+    reading_of(state, opened, kind, revision) is some(reading)
+      and identical(found, some(reading))
+      and every later: Int {
+        later <= revision or reading_of(state, opened, kind, later) is none
+      }
+  }
+}
+
+// The thermometer's reading with this revision, if it has one and it's of this kind.
+spec fn reading_of(state: State, opened: Opened, kind: Kind, revision: Int) -> Reading? {
+  reading = try opened.inside(try state.readings.row((opened.id, revision)))
+  if is_of_kind(reading, kind) { reading } else { none }
+}
+
+// This doesn't call `Reading.resets_water`, or a mistake in that index would change the rule too.
+spec fn is_of_kind(reading: Reading, kind: Kind) -> Bool {
+  match kind {
+    :at(point) => reading.point == point
+    :resets_water => reading.point is :water and (reading.ohms is not none or reading.ratio is none)
+  }
 }
