@@ -1,14 +1,14 @@
 // The route that converts a thermometer's resistance, or its ratio, to a temperature.
-import error
 import json { Json }
-import url
 import server/http { Request, SignedIn }
 import server/verbs { Verbs }
-import ./calibration { Calibration, Refusal }
+import ./calibration { Calibration }
 import ./current { Current }
-import ./its90 { Kelvin, Point, Ratio }
-import ./resistance { Derived, Measurement, Ohms }
+import ./its90 { Celsius, Kelvin, Ratio }
+import ./queries
+import ./resistance { Ohms }
 import ./subranges { Subrange }
+import ./temperatures
 
 pub fn add_routes(edit router: http.Router<Text>) {
   router.read("GET /thermometers/:id/temperature", answer)
@@ -25,8 +25,6 @@ spec fn Question.ratio_for(self, present: Ohms?) -> Ratio? {
   Ratio.of(ohms / (try (@water_ohms else present)))
 }
 
-pub type Celsius = Decimal(5)
-
 data TemperatureReply is Json {
   serial: Text,
   revision: Int,
@@ -37,11 +35,6 @@ data TemperatureReply is Json {
   ratio: Ratio?,
   water_ohms: Ohms?,
 }
-
-pub fn to_celsius(kelvin: Kelvin) -> Celsius { Celsius.units((kelvin - 273.15).units) }
-
-// Returns none if it's too large for a `Kelvin`.
-pub fn to_kelvin(celsius: Celsius) -> Kelvin? { Kelvin.units(celsius.units).checked_add(273.15) }
 
 // The names are checked before the question is read, so that a misspelled `ratio` is named too.
 fn answer(
@@ -58,21 +51,8 @@ fn answer(
   claim if succeeds { convert returned _ }
   claim every convert returned reply { succeeds and result == reply }
 
-  refuse_unknown_names(request, ["ratio", "ohms", "water_ohms", "subrange"])
+  queries.refuse_unknown_names(request, ["ratio", "ohms", "water_ohms", "subrange"])
   convert(caller, request, id, question.read())
-}
-
-// The library would skip them, and a misspelled `subrange` would get an answer from another one.
-pub fn refuse_unknown_names(request: Request, known: [Str]) {
-  (_, query) = request.target().cut('?')
-  for param in url.parse_query(query else "") {
-    if not known.has(param.name) {
-      fail error.with_field(
-        error.bad_request("isn't a known name", code: "unknown_name"),
-        param.name,
-      )
-    }
-  }
 }
 
 fn convert(
@@ -113,13 +93,14 @@ fn convert(
     }
   }
 
-  // It's what `temperature` gives, as each item of a run is.
+  // It's what `temperatures.convert` gives, as each item of a run is.
   claim every current.look_up returned now {
     if resistance.measurement(question.ratio, question.ohms, question.water_ohms) returns sent {
-      if temperature(now.calibration, sent, question.subrange) returns found {
+      if temperatures.convert(now.calibration, sent, question.subrange) returns found {
         succeeds and result.subrange == found.subrange and result.kelvin == found.kelvin
       } else {
-        temperature(now.calibration, sent, question.subrange) fails refusal and fails refusal
+        temperatures.convert(now.calibration, sent, question.subrange) fails refusal
+          and fails refusal
       }
     }
   }
@@ -128,7 +109,7 @@ fn convert(
 
   measurement = resistance.measurement(question.ratio, question.ohms, question.water_ohms)
   Current { serial, calibration } = current.look_up(caller, request, id)
-  found = temperature(calibration, measurement, question.subrange)
+  found = temperatures.convert(calibration, measurement, question.subrange)
   TemperatureReply {
     serial,
     revision: calibration.snapshot.revision,
@@ -138,42 +119,4 @@ fn convert(
     ratio: if question.ohms is none { none } else { found.derived.ratio },
     water_ohms: found.derived.water_ohms,
   }
-}
-
-pub data Temperature { derived: Derived, subrange: Subrange, kelvin: Kelvin, celsius: Celsius }
-
-// What one measurement gets, whether it's sent alone or in a run.
-pub fn temperature(
-  calibration: Calibration,
-  measurement: Measurement,
-  wanted: Subrange?,
-) -> Temperature {
-  derived = measurement.derive(calibration.snapshot.water)
-  found = calibration.convert(derived.ratio, wanted) catch refusal { fail error_for(refusal) }
-  Temperature {
-    derived,
-    subrange: found.subrange,
-    kelvin: found.kelvin,
-    celsius: to_celsius(found.kelvin),
-  }
-}
-
-pub fn error_for(refusal: Refusal) -> error.Error {
-  match refusal {
-    :incomplete(missing) => error.new(422, lacking(missing), code: "incomplete")
-    :inconsistent =>
-      error.new(422, "that subrange's readings can't all be right", code: "inconsistent")
-    :out_of_range =>
-      error.new(422, "the ratio is outside that subrange's points", code: "out_of_range")
-    :no_subrange => error.new(422, "no fitted subrange covers the ratio", code: "no_subrange")
-  }
-}
-
-fn lacking(missing: [Point]) -> error.Sentence {
-  var sentence: error.Sentence = "that subrange has no reading at"
-  for i, point in missing {
-    sentence = if i == 0 { "{sentence} {point}" } else { "{sentence} or {point}" }
-  }
-
-  sentence
 }

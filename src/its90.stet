@@ -3,6 +3,12 @@
 import json { Json }
 
 pub type Kelvin = Decimal(5)
+pub type Celsius = Decimal(5)
+
+pub fn to_celsius(kelvin: Kelvin) -> Celsius { Celsius.units((kelvin - 273.15).units) }
+
+// Returns none if it's too large for a `Kelvin`.
+pub fn to_kelvin(celsius: Celsius) -> Kelvin? { Kelvin.units(celsius.units).checked_add(273.15) }
 
 // A resistance ratio W, which is the resistance at some temperature over that at the water point.
 pub type Ratio = F64 where it > 0.0 and it.is_finite(), "must be more than 0"

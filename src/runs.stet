@@ -3,11 +3,12 @@ import json { Json }
 import server/http { Request, SignedIn }
 import server/verbs { Verbs }
 import ./calibration { Calibration }
-import ./conversions { Celsius }
 import ./current { Current }
-import ./its90 { Kelvin, Ratio }
+import ./its90 { Celsius, Kelvin, Ratio }
+import ./queries
 import ./resistance { Measurement, Ohms }
 import ./subranges { Subrange }
+import ./temperatures
 
 pub fn add_routes(edit router: http.Router<Text>) {
   router.with(
@@ -46,7 +47,7 @@ fn answer(caller: SignedIn<Text>, request: Request, id: Str, run: http.Later<Run
   claim every convert returned reply { succeeds and identical(result, reply) }
   claim if succeeds { convert returned _ }
 
-  conversions.refuse_unknown_names(request, [])
+  queries.refuse_unknown_names(request, [])
   convert(caller, request, id, run.read())
 }
 
@@ -97,7 +98,7 @@ fn item_for(calibration: Calibration, run: Run, value: json.Number) -> Item {
       :ohms(number, run.water_ohms)
     }
 
-    if conversions.temperature(calibration, alone, run.subrange) returns found {
+    if temperatures.convert(calibration, alone, run.subrange) returns found {
       result == Item {
         ratio: found.derived.ratio,
         subrange: found.subrange,
@@ -105,7 +106,7 @@ fn item_for(calibration: Calibration, run: Run, value: json.Number) -> Item {
         celsius: found.celsius,
       }
     } else {
-      conversions.temperature(calibration, alone, run.subrange) fails refusal
+      temperatures.convert(calibration, alone, run.subrange) fails refusal
         and result == Item { error: refusal.client_code() }
     }
   } else {
@@ -113,7 +114,7 @@ fn item_for(calibration: Calibration, run: Run, value: json.Number) -> Item {
   }
 
   measurement = run.measurement(value) else return Item { error: "bad_request" }
-  found = conversions.temperature(calibration, measurement, run.subrange) catch refusal {
+  found = temperatures.convert(calibration, measurement, run.subrange) catch refusal {
     return Item { error: refusal.client_code() }
   }
 

@@ -4,12 +4,13 @@ import json { Json }
 import server/http { Request, SignedIn }
 import server/verbs { Verbs }
 import ./calibration { Calibration }
-import ./conversions { Celsius }
 import ./current { Current }
 import ./fitting { Fit }
-import ./its90 { Kelvin, Ratio }
+import ./its90 { Celsius, Kelvin, Ratio }
+import ./queries
 import ./resistance { Ohms }
 import ./subranges { required_points, Subrange }
+import ./temperatures
 
 pub fn add_routes(edit router: http.Router<Text>) {
   router.read("GET /thermometers/:id/table", answer)
@@ -76,7 +77,7 @@ fn answer(
   claim every tabulate returned reply { succeeds and identical(result, reply) }
   claim if succeeds { tabulate returned _ }
 
-  conversions.refuse_unknown_names(request, ["subrange", "from_celsius", "to_celsius", "step"])
+  queries.refuse_unknown_names(request, ["subrange", "from_celsius", "to_celsius", "step"])
   tabulate(caller, request, id, layout.read())
 }
 
@@ -152,7 +153,7 @@ spec fn is_product(ohms: Ohms, ratio: Ratio, water_ohms: Ohms) -> Bool {
 pub proof fn ohms_convert_back(calibration: Calibration, subrange: Subrange, row: Row, ohms: Ohms) {
   require is_from(calibration, subrange, row), identical(row.ohms, some(ohms))
 
-  claim conversions.temperature(calibration, :ohms(ohms, none), subrange).kelvin == row.kelvin
+  claim temperatures.convert(calibration, :ohms(ohms, none), subrange).kelvin == row.kelvin
 }
 
 fn row_at(calibration: Calibration, subrange: Subrange, celsius: Celsius) -> Row {
@@ -160,8 +161,8 @@ fn row_at(calibration: Calibration, subrange: Subrange, celsius: Celsius) -> Row
     result.celsius == celsius and is_from(calibration, subrange, result)
   }
 
-  fit = calibration.fit(subrange) catch refusal { fail conversions.error_for(refusal) }
-  kelvin = conversions.to_kelvin(celsius) else fail outside(subrange)
+  fit = calibration.fit(subrange) catch refusal { fail temperatures.error_for(refusal) }
+  kelvin = its90.to_kelvin(celsius) else fail outside(subrange)
   ratio = fit.ratio_at(kelvin) else fail outside(subrange)
   water = calibration.snapshot.water.present_ohms()
     else return Row { celsius, kelvin, ratio, ohms: none }
@@ -195,8 +196,8 @@ fn ohms_at(fit: Fit, water_ohms: Ohms, ratio: Ratio, kelvin: Kelvin) -> Ohms? {
 }
 
 fn outside(subrange: Subrange) -> error.Error {
-  lowest = conversions.to_celsius(subrange.lowest.kelvin)
-  highest = conversions.to_celsius(subrange.highest.kelvin)
+  lowest = its90.to_celsius(subrange.lowest.kelvin)
+  highest = its90.to_celsius(subrange.highest.kelvin)
   error.new(
     422,
     "that subrange's rows have to be from {lowest} to {highest} Celsius",

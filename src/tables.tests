@@ -3,9 +3,9 @@ import ./model
 // Fails if the row at this temperature is refused.
 fn expect_ohms_convert_back(calibration: Calibration, subrange: Subrange, kelvin: Kelvin) {
   water_ohms = calibration.snapshot.water.present_ohms() else panic("it has a water resistance")
-  row = row_at(calibration, subrange, conversions.to_celsius(kelvin))
+  row = row_at(calibration, subrange, its90.to_celsius(kelvin))
   ohms = row.ohms else panic("it has a water resistance")
-  back = conversions.temperature(calibration, :ohms(ohms, none), subrange) catch refusal {
+  back = temperatures.convert(calibration, :ohms(ohms, none), subrange) catch refusal {
     panic("{ohms} ohms at {kelvin} K got {refusal.client_code()}")
   }
 
