@@ -2,7 +2,7 @@
 import json { Json }
 import ./fitting { Fit, Outcome, Ratios }
 import ./its90 { Kelvin, Point, Ratio }
-import ./resistance { Water }
+import ./resistance { Ohms, Water }
 import ./subranges { required_points, Subrange }
 
 // What a thermometer's readings said at one time.
@@ -37,6 +37,9 @@ pub fn Calibration.new(take snapshot: Snapshot) -> Calibration {
   outcomes = Subrange.all.map(subrange => fitting.fit(subrange, snapshot.ratios))
   Calibration { snapshot, outcomes }
 }
+
+// The water resistance at the revision that these fits were made from, if there is one.
+pub fn Calibration.water_ohms(self) -> Ohms? { @snapshot.water.present_ohms() }
 
 pub fn Calibration.outcome(self, subrange: Subrange) -> Outcome { @outcomes[Int(subrange)] }
 

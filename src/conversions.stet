@@ -66,7 +66,7 @@ fn convert(
     any current.look_up(_, _, asked) returned now {
       asked == id
         and result.revision == now.calibration.snapshot.revision
-        and question.ratio_for(now.calibration.snapshot.water.present_ohms()) is some(ratio)
+        and question.ratio_for(now.calibration.water_ohms()) is some(ratio)
         and now.calibration.covered(result.subrange, ratio) == result.kelvin
         and (question.subrange is none or question.subrange == result.subrange)
     }
@@ -84,7 +84,7 @@ fn convert(
 
   // A reply to ohms gives their ratio and their divisor, and a reply to a ratio gives neither.
   claim every current.look_up returned now {
-    present = now.calibration.snapshot.water.present_ohms()
+    present = now.calibration.water_ohms()
     if succeeds and question.ohms is not none {
       result.ratio == question.ratio_for(present)
         and result.water_ohms == (question.water_ohms else present)

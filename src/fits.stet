@@ -58,7 +58,7 @@ fn show(caller: SignedIn<Text>, request: Request, id: Str) -> FitsReply {
   FitsReply {
     serial,
     revision: calibration.snapshot.revision,
-    water_ohms: calibration.snapshot.water.present_ohms(),
+    water_ohms: calibration.water_ohms(),
     tolerance_kelvin: fitting.tolerance_kelvin,
     subranges: Map.of(
       Subrange.all,

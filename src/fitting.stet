@@ -61,8 +61,8 @@ pub spec fn Fit.curve_at(self, ratio: F64) -> Kelvin? { temperature(@coefficient
 // Returns none if the ratio or its temperature is outside the subrange.
 pub fn Fit.convert(self, ratio: Ratio) -> Kelvin? {
   // Beyond its points, the curve can turn back and give a temperature that's between them.
-  low = subranges.ratio_at(@measured, @subrange.lowest)
-  high = subranges.ratio_at(@measured, @subrange.highest)
+  low = subranges.measured_ratio(@measured, @subrange.lowest)
+  high = subranges.measured_ratio(@measured, @subrange.highest)
   if not (low <= ratio <= high) { return none }
 
   kelvin = try temperature(@coefficients, ratio)
@@ -91,8 +91,8 @@ pub fn Fit.ratio_at(self, kelvin: Kelvin) -> Ratio? {
 // until no float is left in between, since repeating W = Wr + deviation(W) doesn't settle on every
 // curve that's fitted.
 fn Fit.search(self, ideal: F64) -> Ratio {
-  var low: F64 = subranges.ratio_at(@measured, @subrange.lowest)
-  var high: F64 = subranges.ratio_at(@measured, @subrange.highest)
+  var low: F64 = subranges.measured_ratio(@measured, @subrange.lowest)
+  var high: F64 = subranges.measured_ratio(@measured, @subrange.highest)
   loop {
     middle = (low + high) / 2.0
     if not (low < middle < high) { return low }
@@ -193,8 +193,8 @@ fn solve(subrange: Subrange, measured: [Measured]) -> List<Coefficient>? {
   coefficients = List.filled_by(terms.size, i => Coefficient { term: terms[i], value: values[i] })
 
   // A mistyped ratio can bend the curve back on itself, so that two ratios share a temperature.
-  low = subranges.ratio_at(measured, subrange.lowest)
-  high = subranges.ratio_at(measured, subrange.highest)
+  low = subranges.measured_ratio(measured, subrange.lowest)
+  high = subranges.measured_ratio(measured, subrange.highest)
   curve = samples(low, high).map(ratio => corrected(coefficients, ratio))
   if is_rising(curve) and is_steady(curve) { coefficients } else { none }
 }

@@ -38,7 +38,8 @@ pub table required_points(subrange: Subrange) -> List<Point> {
 // A thermometer's ratio at one fixed point.
 pub data Measured is Json { point: Point, ratio: Ratio }
 
-pub fn ratio_at(measured: [Measured], point: Point) -> Ratio {
+// Looks up one of the points that a subrange requires.
+pub fn measured_ratio(measured: [Measured], point: Point) -> Ratio {
   found = measured.first_where(each => each.point == point) else panic("the subrange requires it")
   found.ratio
 }
@@ -74,7 +75,7 @@ pub fn terms(subrange: Subrange, measured: [Measured]) -> List<Term> {
     :water_gallium | :water_indium => [a]
     :mercury_gallium | :water_tin | :water_zinc => [a, b]
     :water_aluminum => [a, b, c]
-    :water_silver => [a, b, c, term("d", :square_above(ratio_at(measured, :aluminum)))]
+    :water_silver => [a, b, c, term("d", :square_above(measured_ratio(measured, :aluminum)))]
     :argon_water => [a, term("b", :times_log)]
     :oxygen_water => [a, b, term("c1", :log_power(2))]
     :neon_water => [a, b] + List.filled_by(3, i => term("c{i + 1}", :log_power(i + 1)))

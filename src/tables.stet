@@ -88,7 +88,7 @@ fn tabulate(caller: SignedIn<Text>, request: Request, id: Str, layout: Layout) -
       asked == id
         and result.revision == now.calibration.snapshot.revision
         and result.subrange == layout.subrange
-        and identical(result.water_ohms, now.calibration.snapshot.water.present_ohms())
+        and identical(result.water_ohms, now.calibration.water_ohms())
         and every row in result.rows { is_from(now.calibration, layout.subrange, row) }
     }
   }
@@ -122,7 +122,7 @@ fn tabulate(caller: SignedIn<Text>, request: Request, id: Str, layout: Layout) -
     serial,
     revision: calibration.snapshot.revision,
     subrange: layout.subrange,
-    water_ohms: calibration.snapshot.water.present_ohms(),
+    water_ohms: calibration.water_ohms(),
     rows,
   }
 }
@@ -134,7 +134,7 @@ spec fn is_from(calibration: Calibration, subrange: Subrange, row: Row) -> Bool 
     and (every point in required_points(subrange) {
       point.kelvin != row.kelvin or calibration.snapshot.ratios.get(point) == row.ratio
     })
-    and match calibration.snapshot.water.present_ohms() {
+    and match calibration.water_ohms() {
       some(water) => row.ohms is some(ohms)
         and is_product(ohms, row.ratio, water)
         and Ratio.of(ohms / water) is some(quotient)
@@ -164,8 +164,7 @@ fn row_at(calibration: Calibration, subrange: Subrange, celsius: Celsius) -> Row
   fit = calibration.fit(subrange) catch refusal { fail temperatures.error_for(refusal) }
   kelvin = its90.to_kelvin(celsius) else fail outside(subrange)
   ratio = fit.ratio_at(kelvin) else fail outside(subrange)
-  water = calibration.snapshot.water.present_ohms()
-    else return Row { celsius, kelvin, ratio, ohms: none }
+  water = calibration.water_ohms() else return Row { celsius, kelvin, ratio, ohms: none }
 
   // A thermometer's first water resistance isn't checked, so it may be any size.
   ohms = ohms_at(fit, water, ratio, kelvin)

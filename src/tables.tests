@@ -2,7 +2,7 @@ import ./model
 
 // Fails if the row at this temperature is refused.
 fn expect_ohms_convert_back(calibration: Calibration, subrange: Subrange, kelvin: Kelvin) {
-  water_ohms = calibration.snapshot.water.present_ohms() else panic("it has a water resistance")
+  water_ohms = calibration.water_ohms() else panic("it has a water resistance")
   row = row_at(calibration, subrange, its90.to_celsius(kelvin))
   ohms = row.ohms else panic("it has a water resistance")
   back = temperatures.convert(calibration, :ohms(ohms, none), subrange) catch refusal {
