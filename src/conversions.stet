@@ -19,12 +19,6 @@ data Question { ratio: Ratio?, ohms: Ohms?, water_ohms: Ohms?, subrange: Subrang
 // A blank subrange is a mistake, and not a request for whichever one suits.
 Question is http.Query { null_is_none = false }
 
-// The ratio that's asked about, for claims. `present` is the thermometer's water resistance.
-spec fn Question.ratio_for(self, present: Ohms?) -> Ratio? {
-  ohms = @ohms else return @ratio
-  Ratio.of(ohms / (try (@water_ohms else present)))
-}
-
 data TemperatureReply is Json {
   serial: Text,
   revision: Int,
@@ -61,39 +55,16 @@ fn convert(
   id: Str,
   question: Question,
 ) -> TemperatureReply {
-  // The reply is what this thermometer's current fits make of the ratio that was asked about.
+  // Any reply is the right one, by this thermometer's current fits.
   claim if succeeds {
-    any current.look_up(_, _, asked) returned now {
-      asked == id
-        and result.revision == now.calibration.snapshot.revision
-        and question.ratio_for(now.calibration.water_ohms()) is some(ratio)
-        and now.calibration.covered(result.subrange, ratio) == result.kelvin
-        and (question.subrange is none or question.subrange == result.subrange)
-    }
+    any current.look_up(_, _, asked) returned _ { asked == id }
   }
 
-  // Once it has a ratio, the route refuses only what the fits refuse, and leaves the choice of a
-  // subrange to them.
   claim every current.look_up returned now {
-    if resistance.measurement(question.ratio, question.ohms, question.water_ohms) returns sent
-        and sent.derive(now.calibration.snapshot.water) returns derived
-        and now.calibration.convert(derived.ratio, question.subrange) returns found {
-      succeeds and result.subrange == found.subrange
-    }
+    if succeeds { is_right(result, question, now.calibration) }
   }
 
-  // A reply to ohms gives their ratio and their divisor, and a reply to a ratio gives neither.
-  claim every current.look_up returned now {
-    present = now.calibration.water_ohms()
-    if succeeds and question.ohms is not none {
-      result.ratio == question.ratio_for(present)
-        and result.water_ohms == (question.water_ohms else present)
-    } else if succeeds {
-      result.ratio is none and result.water_ohms is none
-    }
-  }
-
-  // It's what `temperatures.convert` gives, as each item of a run is.
+  // It accepts and refuses just what `temperatures.convert` does, as each item of a run does.
   claim every current.look_up returned now {
     if resistance.measurement(question.ratio, question.ohms, question.water_ohms) returns sent {
       if temperatures.convert(now.calibration, sent, question.subrange) returns found {
@@ -104,8 +75,6 @@ fn convert(
       }
     }
   }
-
-  claim if succeeds { result.celsius.units == result.kelvin.units - 27_315_000 }
 
   measurement = resistance.measurement(question.ratio, question.ohms, question.water_ohms)
   Current { serial, calibration } = current.look_up(caller, request, id)
@@ -119,4 +88,26 @@ fn convert(
     ratio: if question.ohms is none { none } else { found.derived.ratio },
     water_ohms: found.derived.water_ohms,
   }
+}
+
+// Whether the reply is what these fits make of the question.
+spec fn is_right(reply: TemperatureReply, question: Question, calibration: Calibration) -> Bool {
+  ratio = question.ratio_for(calibration.water_ohms()) else return false
+  reply.revision == calibration.snapshot.revision
+    and (question.subrange is none or question.subrange == reply.subrange)
+    and calibration.covered(reply.subrange, ratio) == reply.kelvin
+    and reply.celsius.units == reply.kelvin.units - 27_315_000
+    and if question.ohms is none {
+      reply.ratio is none and reply.water_ohms is none
+    } else {
+      reply.ratio == ratio
+        and reply.water_ohms == (question.water_ohms else calibration.water_ohms())
+    }
+}
+
+// The ratio that's asked about. `present` is the thermometer's water resistance. This doesn't call
+// the code that reads or divides a measurement, or a mistake there would change the rule too.
+spec fn Question.ratio_for(self, present: Ohms?) -> Ratio? {
+  ohms = @ohms else return @ratio
+  Ratio.of(ohms / (try (@water_ohms else present)))
 }

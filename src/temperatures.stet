@@ -14,6 +14,13 @@ pub fn convert(
   measurement: Measurement,
   wanted: Subrange?,
 ) -> Temperature {
+  // Once it has a ratio, it refuses only what the fits refuse, and leaves the choice of a subrange
+  // to them.
+  claim if measurement.derive(calibration.snapshot.water) returns derived
+      and calibration.convert(derived.ratio, wanted) returns found {
+    succeeds and result.subrange == found.subrange
+  }
+
   derived = measurement.derive(calibration.snapshot.water)
   found = calibration.convert(derived.ratio, wanted) catch refusal { fail error_for(refusal) }
   Temperature {
