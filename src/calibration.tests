@@ -1,8 +1,4 @@
-import ./model { Model }
-
-fn calibrated(take ratios: Ratios, water: Water = :unknown) -> Calibration {
-  Calibration(Snapshot { thermometer: "t1", revision: ratios.size, ratios, water })
-}
+import ./model { calibrated, Model }
 
 type Thousandths = Int where 0 <= it <= 1000
 
@@ -10,8 +6,7 @@ test "a made-up thermometer's ratio converts to its temperature" (
   subrange: Subrange,
   part: Thousandths,
 ) {
-  (low, high) = (subrange.lowest.kelvin.units, subrange.highest.kelvin.units)
-  kelvin = Kelvin.units(low + (high - low) * part / 1000)
+  kelvin = model.partway(subrange, part, 1000)
   thermometer = Model { subrange }
   calibration = calibrated(thermometer.ratios())
   expect calibration.convert(thermometer.ratio(kelvin), subrange) == Conversion { subrange, kelvin }
@@ -95,7 +90,6 @@ test "however wrong one reading is, no temperature is out by a tenth of its dist
   point = each(required_points(subrange).filter(point => point is not :water))
   thermometer = Model { subrange }
   var ratios = thermometer.ratios()
-  (low, high) = (subrange.lowest.kelvin.units, subrange.highest.kelvin.units)
   right = ratios[point]
 
   // A misplaced point, ohms, the ratio of another point, and each error from 0.1% to 10%.
@@ -106,7 +100,7 @@ test "however wrong one reading is, no temperature is out by a tenth of its dist
     ratios[point] = slip
     calibration = calibrated(ratios)
     for sevenths in 0..=7 {
-      kelvin = Kelvin.units(low + (high - low) * sevenths / 7)
+      kelvin = model.partway(subrange, sevenths, 7)
       found = calibration.convert(thermometer.ratio(kelvin), subrange) catch _ { continue }
       expect (found.kelvin - kelvin).abs().units * 10 <= (kelvin - 273.16).abs().units
     }
@@ -156,8 +150,7 @@ test "a temperature's ratio is the made-up thermometer's, to twelve digits" (
   subrange: Subrange,
   part: Thousandths,
 ) {
-  (low, high) = (subrange.lowest.kelvin.units, subrange.highest.kelvin.units)
-  kelvin = Kelvin.units(low + (high - low) * part / 1000)
+  kelvin = model.partway(subrange, part, 1000)
   thermometer = Model { subrange }
   expect calibrated(thermometer.ratios()).fit(subrange).ratio_at(kelvin) is some(found)
     and (found / thermometer.ratio(kelvin) - 1.0).abs() < 1e-12
@@ -185,16 +178,16 @@ test "a subrange gives the recorded ratio at its own points alone, and none past
 
 // Tries temperatures all through a fitted subrange, and the nearest ones to each of its points.
 fn expect_ratios_convert_back(calibration: Calibration, subrange: Subrange) {
-  (low, high) = (subrange.lowest.kelvin.units, subrange.highest.kelvin.units)
-  var tried = List.filled_by(212, i => low + (high - low) * i / 211)
+  (low, high) = (subrange.lowest.kelvin, subrange.highest.kelvin)
+  var tried = List.filled_by(212, i => model.partway(subrange, i, 211))
   for point in required_points(subrange) {
-    for offset in -2..=2 { tried.push(point.kelvin.units + offset) }
+    for offset in -2..=2 { tried.push(point.kelvin + Kelvin.units(offset)) }
   }
 
   var last = 0.0
-  for units in Set.of(tried).keys().filter(units => low <= units <= high).sorted() {
-    ratio = calibration.fit(subrange).ratio_at(Kelvin.units(units)) else panic("it's in range")
-    expect calibration.convert(ratio, subrange).kelvin.units == units and ratio > last
+  for kelvin in Set.of(tried).keys().filter(kelvin => low <= kelvin <= high).sorted() {
+    ratio = calibration.fit(subrange).ratio_at(kelvin) else panic("it's in range")
+    expect calibration.convert(ratio, subrange).kelvin == kelvin and ratio > last
     last = ratio
   }
 }

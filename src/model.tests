@@ -1,6 +1,8 @@
 // Made-up thermometers for tests. Their deviation functions are written out from the scale, and use
 // none of the code's terms.
+import ./calibration { Calibration, Snapshot }
 import ./its90 { Kelvin, Point, Ratio }
+import ./resistance { Water }
 import ./subranges { Subrange }
 
 // Coefficients of the size that real thermometers have, in the scale's order.
@@ -69,4 +71,15 @@ pub fn all_ratios() -> Map<Point, Ratio> {
   }
 
   ratios
+}
+
+// The fits of a thermometer that has one reading at each of these points.
+pub fn calibrated(take ratios: Map<Point, Ratio>, water: Water = :unknown) -> Calibration {
+  Calibration(Snapshot { thermometer: "t1", revision: ratios.size, ratios, water })
+}
+
+// The temperature that's `part / whole` of the way from a subrange's lowest point to its highest.
+pub fn partway(subrange: Subrange, part: Int, whole: Int) -> Kelvin {
+  (low, high) = (subrange.lowest.kelvin, subrange.highest.kelvin)
+  low + Kelvin.units((high - low).units * part / whole)
 }

@@ -1,4 +1,4 @@
-import ./model
+import ./model { calibrated }
 
 // Fails if the row at this temperature is refused.
 fn expect_ohms_convert_back(calibration: Calibration, subrange: Subrange, kelvin: Kelvin) {
@@ -14,19 +14,10 @@ fn expect_ohms_convert_back(calibration: Calibration, subrange: Subrange, kelvin
   expect (ohms / (row.ratio * water_ohms) - 1.0).abs() <= 8e-16
 }
 
-fn calibrated(water_ohms: Ohms) -> Calibration {
-  Calibration(calibration.Snapshot {
-    thermometer: "t1",
-    revision: 14,
-    ratios: model.all_ratios(),
-    water: :present(water_ohms),
-  })
-}
-
 // Each of a subrange's points, the temperatures beside them, and its middle.
 fn awkward_kelvins(subrange: Subrange) -> List<Kelvin> {
   (low, high) = (subrange.lowest.kelvin, subrange.highest.kelvin)
-  var kelvins: List<Kelvin> = [Kelvin.units((low + high).units / 2)]
+  var kelvins: List<Kelvin> = [model.partway(subrange, 1, 2)]
   for point in required_points(subrange) {
     for offset in -1..=1 { kelvins.push(point.kelvin + Kelvin.units(offset)) }
   }
@@ -38,7 +29,7 @@ fn awkward_kelvins(subrange: Subrange) -> List<Kelvin> {
 type Microhms = Int where 1_000 <= it <= 100_000_000_000
 
 test "every row has ohms, which convert back to its temperature" (water: Microhms) {
-  calibration = calibrated(F64(water) / 1e6)
+  calibration = calibrated(model.all_ratios(), :present(F64(water) / 1e6))
   for subrange in Subrange.all {
     for kelvin in awkward_kelvins(subrange) {
       expect_ohms_convert_back(calibration, subrange, kelvin)
@@ -48,7 +39,8 @@ test "every row has ohms, which convert back to its temperature" (water: Microhm
 
 // A first water resistance isn't checked, and these have too few digits or too little room.
 test "however absurd the water resistance is, a row's ohms convert back or the row is refused" {
-  calibration = calibrated(each<Ohms>(5e-324, 1e-320, 1e-315, 1e-310, 3e-308, 5e307, 1.7e308))
+  water_ohms = each<Ohms>(5e-324, 1e-320, 1e-315, 1e-310, 3e-308, 5e307, 1.7e308)
+  calibration = calibrated(model.all_ratios(), :present(water_ohms))
   for subrange in Subrange.all {
     for kelvin in awkward_kelvins(subrange) {
       expect_ohms_convert_back(calibration, subrange, kelvin) catch error.Error(refusal) {

@@ -69,9 +69,8 @@ test "each subrange sends a made-up thermometer's coefficients and temperatures"
       expect (number_at(fits, "{at}.{name}") - value).abs() <= value.abs() * 1e-6
     }
 
-    (low, high) = (subrange.lowest.kelvin.units, subrange.highest.kelvin.units)
     for sevenths in 0..=7 {
-      kelvin = Kelvin.units(low + (high - low) * sevenths / 7)
+      kelvin = model.partway(subrange, sevenths, 7)
       found =
         staff.get("{path}/temperature?subrange={subrange.name}&ratio={thermometer.ratio(kelvin)}")
       expect found.text_at("subrange") == subrange.name and found.json_at("kelvin") == "{kelvin}"

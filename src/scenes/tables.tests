@@ -240,8 +240,8 @@ test "each row of a table is the made-up thermometer's, and converts back to its
     expect record_ohms(staff, path, "water", "25.5").status() == 201
 
     (low, high) = (subrange.lowest.kelvin, subrange.highest.kelvin)
-    step = Kelvin.units((high - low).units * stride / 1000)
-    from = low + Kelvin.units((high - low).units * first / 1000)
+    step = model.partway(subrange, stride, 1000) - low
+    from = model.partway(subrange, first, 1000)
     kelvins = List.filled_by(count, i => from + step * i)
     last = kelvins[count - 1]
     to = if has_slack { last + step - 0.00001 } else { last }
