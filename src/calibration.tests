@@ -47,14 +47,16 @@ test "a ratio far outside the points is refused, though the curve comes back bet
   expect calibration.convert(56.6, :water_zinc) fails :out_of_range
 }
 
-test "a curve that turns back just before its last point isn't fitted" {
-  // The curve peaks near W = 3.598, above the zinc point's temperature.
-  calibration = calibrated(Map.of_pairs([
-    (Point.water, Ratio(1.0)),
-    (Point.tin, Ratio(1.8926)),
-    (Point.zinc, Ratio(3.602)),
-  ]))
-  expect calibration.convert(3.6, :water_zinc) fails :inconsistent
+test "a curve that turns back just before its coldest point isn't fitted" {
+  // The curve falls from this ratio to about W = 0.00109, below the hydrogen point's temperature.
+  var ratios = model.all_ratios()
+  ratios[:hydrogen] = 0.001
+
+  // So only its curve is wrong.
+  expect Point.all.all(point => its90.is_plausible(point, ratios[point]))
+  expect Point.all.map(point => ratios[point]).is_sorted()
+
+  expect calibrated(ratios).convert(0.00105, :hydrogen_water) fails :inconsistent
 }
 
 // Moves one point's ratio toward `wrong`, for as long as the subrange is still fitted.

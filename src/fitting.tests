@@ -60,24 +60,31 @@ fn zinc_ratios(tin: Ratio, zinc: Ratio) -> Ratios {
   Map.of_pairs([(Point.water, Ratio(1.0)), (Point.tin, tin), (Point.zinc, zinc)])
 }
 
-test "ratios that no thermometer could have aren't fitted" {
+test "ratios that are far from plausible aren't fitted" {
   expect fit(:water_zinc, zinc_ratios(1.8926, 2.5686)) is :fitted(_)
-  expect fit(:water_zinc, zinc_ratios(2.5686, 1.8926)) is :inconsistent  // swapped
-  expect fit(:water_zinc, zinc_ratios(1.8926, 1.8926)) is :inconsistent  // tied
-  expect fit(:water_zinc, zinc_ratios(1.0, 2.5686)) is :inconsistent
-  expect fit(:water_zinc, zinc_ratios(1.8926, 25.686)) is :inconsistent  // The curve turns back.
-  expect fit(:water_zinc, zinc_ratios(1e200, 1e300)) is :inconsistent
+
+  (tin, zinc) =
+    each((2.5686, 1.8926), (1.8926, 1.8926), (1.0, 2.5686), (1.8926, 25.686), (1e200, 1e300))
+  expect not (its90.is_plausible(:tin, tin) and its90.is_plausible(:zinc, zinc))
+  expect fit(:water_zinc, zinc_ratios(tin, zinc)) is :inconsistent
 }
 
-test "a curve that doesn't rise all the way is turned down, plausible or not" {
-  // The last one peaks near W = 3.598, just before its zinc point.
-  (tin, zinc) =
-    each((2.5686, 1.8926), (1.8926, 1.8926), (1.0, 2.5686), (1.8926, 25.686), (1.8926, 3.602))
+// `fit` turns these down as implausible before it makes a curve, so this calls `solve`.
+test "no curve is made of ratios that are swapped or tied, or that would turn it back" {
+  cases: List<(Ratio, Ratio)> = [
+    (2.5686, 1.8926),  // swapped
+    (1.8926, 1.8926),  // tied
+    (1.0, 2.5686),     // tied with water's
+    (1.8926, 25.686),  // The curve turns back.
+    (1.8926, 3.602),   // It peaks near W = 3.598, just before its zinc point.
+  ]
+
+  (tin, zinc) = each(cases)
   measured = zinc_ratios(tin, zinc).map((point, ratio) => Measured { point, ratio })
   expect solve(:water_zinc, measured) is none
 }
 
-test "plausible ratios aren't fitted if they're out of order" {
+test "plausible ratios aren't fitted if they're tied or out of order" {
   var ratios = model.all_ratios()
   ratios[:hydrogen] = each(ratios[:neon], 0.0311)
   expect its90.is_plausible(:hydrogen, ratios[:hydrogen])
