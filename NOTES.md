@@ -34,17 +34,20 @@ Fits and conversions:
   don't rise with temperature, if its curve turns back between its ends or very nearly does, or if it
   misses one of its points. Such readings are accepted all the same.
 - A ratio just past an end point's is refused, even if its temperature would round to that point's.
+- A request's `water_ohms` doesn't change which points count.
 - Withdrawing a point makes a new revision, even if the point had no reading.
 
 Bad requests:
 - A ratio, a resistance or a quotient that isn't a finite number above 0 gets 400, and so does any
   ratio but 1 at the water point. In a run, such a value or quotient spoils only its own item, even if
   it's too large for a float, as 1e999 is.
+- A reading, a conversion or a run gets 400 if it has both ohms and ratios, or neither, or `water_ohms`
+  where nothing is divided.
 - A null or blank `ratio`, `ratios`, `ohms`, `water_ohms` or `subrange` gets 400, and doesn't count as
   left out.
 - An unknown name in the query of a conversion, a run or a table is reported ahead of a bad value or a
-  404. A 400, 401, 403 or 404 comes before any 422. A missing or implausible divisor is reported ahead
-  of an implausible ratio or a subrange's refusal.
+  404, and other routes ignore one. A 400, 401, 403 or 404 comes before any 422. A missing or implausible
+  divisor is reported ahead of an implausible ratio or a subrange's refusal.
 - A list's `limit` is from 1 to 200, and is 50 if it's left out. A `from` that isn't one of that list's
   cursors gets the first page.
 
@@ -52,6 +55,8 @@ Tables:
 - Only the rows have to be within the subrange, so `to_celsius` may be past its end if no row is. A
   subrange that isn't fitted is reported ahead of a row that's outside it.
 - A number gets 400 if it's written with more than five decimals, even zeros, or is beyond about ±9e13.
+  So does a missing or malformed value, a `step` that isn't above 0, a `to_celsius` below `from_celsius`,
+  or a table of too many rows.
 - A row's ohms differ from its ratio times the water resistance only if that product wouldn't convert
   back. The table gets 422 `implausible` if the water resistance is so absurd that they wouldn't be a
   finite number above 0, or would have too few digits to convert back.
@@ -68,4 +73,5 @@ Thermometers, certificates and accounts:
 - A removal is logged just after it's saved, so a crash or a disk failure at that moment may lose its
   line. The log then has only the attempt, with the member and the thermometer.
 - One address may make about 600 accounts an hour.
-- An admin comes only from the settings `ADMIN_NAME` and `ADMIN_PASSWORD`.
+- An admin comes only from the settings `ADMIN_NAME` and `ADMIN_PASSWORD`, before any request is
+  served. If an earlier release left several admins, they all stay until another is added.

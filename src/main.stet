@@ -1,5 +1,5 @@
 // A calibration lab's service for platinum resistance thermometers. NOTES.md lists the rules that
-// must always hold, and README.md says what checks each one.
+// must always hold, and README.md says what's proved and what's only tested.
 
 import cores
 import settings
