@@ -3,7 +3,7 @@ import json { Json }
 import server/http { Request, SignedIn }
 import server/verbs { Verbs }
 import ./current { Current }
-import ./fitting { Fit, Outcome }
+import ./fitting { Outcome }
 import ./its90 { Kelvin, Point }
 import ./resistance { Ohms }
 import ./subranges { Measured, Subrange }

@@ -2,7 +2,6 @@
 import json
 import tasks
 import server/scenarios { Reply, TestClient, kill, power_loss, start }
-import ../its90 { Kelvin }
 import ../main { with_server }
 import ../model { Model }
 import ../subranges { Subrange }

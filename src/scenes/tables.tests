@@ -1,7 +1,6 @@
 // The table for a certificate.
 import tasks
 import server/scenarios { anonymous }
-import ../its90 { Kelvin }
 import ../main { with_server }
 import ../model { Model }
 import ../subranges { Subrange }
